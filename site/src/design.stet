@@ -1,0 +1,35 @@
+// All that a player chooses: the threading, the plan of turns, and how it's played.
+import ./card { Card, Turn }
+
+pub const max_cards = 16
+pub const max_steps = 16
+pub const max_twist_limit = 24
+pub const min_tempo = 30
+pub const max_tempo = 200
+
+pub type Pack = List<Card> where 1 <= it.size <= max_cards
+
+// A step has a turn for each group of cards.
+pub type Step = [Turn; 4]
+pub type Plan = List<Step> where 1 <= it.size <= max_steps
+
+// The cards are unwound when a pass through the plan leaves any of them with this much twist.
+pub type TwistLimit = Int where 1 <= it <= max_twist_limit
+
+// In rows a minute.
+pub type Tempo = Int where min_tempo <= it <= max_tempo
+
+// `spread` is the part of a row's time that the hand takes to cross the threads.
+pub table Touch | label: Str | spread: F64 {
+  strum         | "Strum"    | 0.14
+  roll          | "Roll"     | 0.5
+  harp          | "Harp"     | 1.0
+}
+
+pub data Design {
+  cards: Pack,
+  plan: Plan,
+  twist_limit: TwistLimit = 16,
+  tempo: Tempo = 80,
+  touch: Touch = :roll,
+}

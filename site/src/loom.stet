@@ -1,0 +1,125 @@
+// The loom follows a design's plan, row by row, and unwinds the cards when they're too twisted.
+import ./card { Stitch, Tally }
+import ./composer
+import ./design { Design, max_steps, max_twist_limit }
+import ./passage { Move, is_unwinding, tightest }
+import ./yarn { Yarn }
+
+// Older rows have been wound out of sight, and are forgotten.
+pub const rows_kept = 40
+
+// `number` counts from 1, and `unwinds` is true of the rows of an unwinding passage.
+pub data Row { key number: Int, stitches: List<Stitch>, unwinds: Bool }
+
+pub fn Row.yarns(self) -> List<Yarn> { @stitches.map(stitch => stitch.yarn) }
+
+pub type Loom {
+  pub readonly design: Design,
+  pub readonly tallies: List<Tally>,
+  pub readonly belt: List<Row> = [],
+  pub readonly rows_woven: Int = 0,
+  pub readonly next_step: Int = 0,
+  // What's left of the unwinding passage. It's empty while the plan is being followed.
+  pub readonly unwinding: List<Move> = [],
+}
+  claim @tallies.size == @design.cards.size
+  claim 0 <= @next_step < @design.plan.size
+  claim @unwinding.is_empty() or is_unwinding(@unwinding, twists_of(@tallies))
+  // However long the plan is followed, and however it's edited, it can't build up endless twist.
+  claim if @unwinding.is_empty() {
+    every tally in @tallies { tally.twist.abs() < max_twist_limit + @next_step }
+  }
+
+fn twists_of(tallies: [Tally]) -> List<Int> { tallies.map(tally => tally.twist) }
+
+pub fn Loom.new(take design: Design) -> Loom {
+  claim every tally in result.tallies { tally.forward == 0 and tally.back == 0 }
+
+  tallies = List.filled(design.cards.size, Tally())
+  Loom { design, tallies }
+}
+
+pub fn Loom.twists(self) -> List<Int> { twists_of(@tallies) }
+
+pub fn Loom.is_twisted(self) -> Bool { @tallies.any(tally => tally.twist != 0) }
+
+// The turn that each card makes next.
+pub fn Loom.next_move(self) -> Move {
+  claim result.size == @tallies.size
+
+  @unwinding.first() else @design.cards.map(card => @design.plan[@next_step][card.group])
+}
+
+// Turns the cards, and weaves a row from the threads that come to the top.
+pub fn Loom.weave(edit self) -> Row {
+  spec move = old @next_move()
+  claim identical(@design, old @design)
+  claim every at, tally in old @tallies { @tallies[at] == tally.after(move[at]) }
+  claim result.stitches.size == @design.cards.size
+  claim every at, card in @design.cards {
+    result.stitches[at].yarn == card.threads[@tallies[at].twist.floor_mod(4)]
+  }
+
+  claim @belt.last() == result
+
+  // A passage is woven to its end, and its last row leaves every card with no twist.
+  claim if old @unwinding.size > 0 { @unwinding == (old @unwinding)[1..] }
+  claim if old @unwinding.size == 1 {
+    every tally in @tallies { tally.twist == 0 }
+  }
+
+  turns = @next_move()
+  tallies = List.filled_by(turns.size, at => @tallies[at].after(turns[at]))
+  stitches =
+    List.filled_by(turns.size, at => @design.cards[at].stitch(turns[at], tallies[at].twist))
+  row = Row { number: @rows_woven + 1, stitches, unwinds: not @unwinding.is_empty() }
+  @tallies = tallies
+  @rows_woven = row.number
+  if @belt.size >= rows_kept { _ = @belt.remove(0) }
+  @belt.push(row)
+
+  if row.unwinds {
+    _ = @unwinding.remove(0)
+  } else if @next_step + 1 < @design.plan.size {
+    @next_step += 1
+  } else {
+    @next_step = 0
+    @unwinding = passage_if_due(@design, twists_of(@tallies))
+  }
+
+  row
+}
+
+fn passage_if_due(design: Design, twists: [Int]) -> List<Move> {
+  if tightest(twists) < design.twist_limit { return [] }
+  composer.compose(design.cards, twists)
+}
+
+// Breaks off the plan to unwind, unless that's under way. The plan then starts from its first step.
+pub fn Loom.unwind(edit self) {
+  claim is_unwinding(@unwinding, twists_of(@tallies))
+  claim @tallies == old @tallies and @belt == old @belt
+
+  if not @unwinding.is_empty() { return }
+  @unwinding = composer.compose(@design.cards, twists_of(@tallies))
+  @next_step = 0
+}
+
+// Carries on weaving with a changed design, which has the same number of cards.
+pub fn Loom.revise(edit self, take design: Design) {
+  require design.cards.size == @design.cards.size
+
+  // No edit takes out any twist, changes what's been woven or calls off an unwinding.
+  claim @tallies == old @tallies and @belt == old @belt
+  claim if old @unwinding.size > 0 { is_unwinding(@unwinding, twists_of(@tallies)) }
+
+  is_rethreaded = design.cards.map(card => card.threads) != @design.cards.map(card => card.threads)
+  @design = design
+  if @next_step >= @design.plan.size { @next_step = 0 }
+  if @unwinding.is_empty() {
+    if @next_step == 0 { @unwinding = passage_if_due(@design, twists_of(@tallies)) }
+  } else if is_rethreaded {
+    // The rest of the passage was chosen for other notes.
+    @unwinding = composer.compose(@design.cards, twists_of(@tallies))
+  }
+}
