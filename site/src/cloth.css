@@ -1,0 +1,2 @@
+.stitches { stroke: rgb(20 10 5 / 0.38); stroke-width: 0.8; stroke-linejoin: round }
+.clash { stroke: var(--clash); stroke-width: 2.5; stroke-linecap: round }
