@@ -7,12 +7,9 @@
   --linen: #eadfca;
   --gold: #e9b850;
   --clash: #ff7d6b;
-  --ink: #1a1411;
   --panel: #261e19;
   --seam: #41342b;
 }
-
-body { background: var(--ink) }
 
 main { display: grid; grid-template-columns: minmax(0, 1fr); gap: 1rem; max-width: 80rem; margin: 0 auto; padding: 1rem 1.5rem 3rem }
 main > header { display: flex; flex-wrap: wrap; align-items: center; justify-content: space-between; gap: 0.75rem }
@@ -23,6 +20,14 @@ h2 { font-size: 1.375rem }
 
 .panel { border: 1px solid var(--seam); border-radius: 14px; background: var(--panel) }
 
+/* The columns are in the ratio of the two drawings' lengths, so that their threads meet. */
+.loom { display: grid; grid-template-columns: minmax(0, 700fr) minmax(0, 520fr); padding: 0.25rem 0.25rem 0 0; border-radius: 14px 14px 0 0; background: radial-gradient(ellipse at 55% 50%, #33271f, #17110e 85%) }
+
+@media (prefers-reduced-motion: reduce) {
+  .loom * { transition: none !important; animation: none !important }
+}
+
 @media (width < 40rem) {
+  .loom { grid-template: 13rem auto / minmax(0, 1fr) }
   main { padding-inline: 0.5rem }
 }

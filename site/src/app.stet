@@ -1,5 +1,8 @@
-import ./patterns
+import ./belt { Belt }
+import ./controls { Controls }
 import ./score { Score }
+import ./warp { Warp }
+import ./workshop
 
 view Page() {
   <main class="dark">
@@ -9,6 +12,13 @@ view Page() {
         <p>"Every thread is a note. Turn the cards, and the belt that they weave is the score."</p>
       </hgroup>
     </header>
-    <div class="panel"><Score design={patterns.all[0].design}/></div>
+    <section class="panel" aria-label="The loom">
+      <div class="loom" key={workshop.belt_number}>
+        <Belt loom={workshop.loom}/>
+        <Warp loom={workshop.loom}/>
+      </div>
+      <Controls/>
+    </section>
+    <div class="panel"><Score design={workshop.design}/></div>
   </main>
 }

@@ -13,13 +13,13 @@ pub table Note | letter: Str | semitone: Int {
 
 // Each note has a hue, and each octave a shade of it. The low yarns are the dark ones.
 pub table Yarn | note: Note | octave: Int | color: Literal {
-  c3           | :c         | 3           | "#7d1f24"
-  d3           | :d         | 3           | "#7a3c16"
-  e3           | :e         | 3           | "#6e5a14"
-  f3           | :f         | 3           | "#2d5226"
-  g3           | :g         | 3           | "#11504f"
-  a3           | :a         | 3           | "#22336e"
-  b3           | :b         | 3           | "#502a63"
+  c3           | :c         | 3           | "#8f252a"
+  d3           | :d         | 3           | "#8a4519"
+  e3           | :e         | 3           | "#7b6516"
+  f3           | :f         | 3           | "#35602c"
+  g3           | :g         | 3           | "#145f5d"
+  a3           | :a         | 3           | "#2b4088"
+  b3           | :b         | 3           | "#603377"
   c4           | :c         | 4           | "#dc5a4c"
   d4           | :d         | 4           | "#e5873a"
   e4           | :e         | 4           | "#e3b93a"

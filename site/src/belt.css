@@ -1,0 +1,11 @@
+.belt { display: block; width: 100%; height: 100%; mask-image: linear-gradient(to right, transparent, black 8%) }
+.cloth { transition: translate 220ms ease-out }
+
+.fringe { fill: none; stroke-width: 2.2 }
+.cord { stroke: #8a7358; stroke-width: 5 }
+.ring { stroke: #b98f45; stroke-width: 6 }
+.knot { fill: var(--linen) }
+
+.unwinds { fill: var(--gold) }
+text { fill: var(--muted-foreground); font-size: 12px; text-anchor: middle }
+.newest text { fill: var(--linen); font-weight: 700 }

@@ -1,0 +1,53 @@
+// Draws the newest part of the belt, which grows at its right-hand end.
+import ./chord
+import ./cloth { Stitches, lane_width, lane_y, row_length }
+import ./loom { Loom, Row }
+
+const length = 700
+
+pub view Belt(loom: Loom) {
+  <svg
+    class="belt"
+    viewBox="{-length} -200 {length} 400"
+    preserveAspectRatio="xMaxYMid slice"
+    role="img"
+    aria-label="A belt of {loom.rows_woven.with_noun("row", "rows")}"
+  >
+    <g class="cloth" style.translate="{-loom.rows_woven * row_length - 20}px">
+      <Fringe loom={loom}/>
+      for row in loom.belt {
+        <BeltRow row={row} is_newest={row.number == loom.rows_woven}/>
+      }
+    </g>
+  </svg>
+}
+
+// Before the first row, the loose threads are gathered into a knot on a ring.
+view Fringe(loom: Loom) {
+  <g class="fringe">
+    <path class="cord" d="M-700 0H-222"/>
+    <circle class="ring" cx="-200" r="22"/>
+    for at, card in loom.design.cards key at {
+      for hole, yarn in card.threads key hole {
+        y = lane_y(at, loom.design.cards.size) + 4 * hole - 6
+        <path d="M-182 0C-110 {y / 10} -70 {y} 20 {y}" stroke={yarn.color}/>
+      }
+    }
+    <rect class="knot" x="-186" y="-9" width="34" height="18" rx="7"/>
+  </g>
+}
+
+view BeltRow(row: Row, is_newest: Bool) {
+  live edge = row.stitches.size * lane_width / 2
+
+  <g class="woven" class.newest={is_newest} transform="translate({row.number * row_length} 0)">
+    <Stitches row={row}/>
+    if row.unwinds {
+      <rect class="unwinds" x={-row_length / 2} y={@edge + 7} width={row_length + 1} height="3"/>
+    }
+    if chord.name(row.yarns()) is some(name) {
+      // The names take turns on two lines, since some are wider than a row.
+      <text y={@edge + 25 + row.number % 2 * 15}>{name}</text>
+    }
+  </g>
+}

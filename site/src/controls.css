@@ -1,0 +1,3 @@
+.controls { display: flex; flex-wrap: wrap; align-items: center; gap: 0.5rem; padding: 0.75rem 1rem; border-top: 1px solid var(--seam) }
+.doing { flex: 1 1 16rem; margin: 0 0.5rem; color: var(--muted-foreground) }
+.doing.unwinding { color: var(--gold) }

@@ -1,0 +1,109 @@
+// Draws what isn't woven yet: the threads, the cards that they run through, and the twist behind.
+import math { tau }
+import ./card { Card, Tally, hole_count, top_hole }
+import ./cloth { lane_y }
+import ./loom { Loom }
+
+const rope_start = 205
+const rope_length = 180
+const post_x = rope_start + rope_length
+
+// Where a card's holes are, from the top one round to the one that a back turn brings up.
+const corners: [(Int, Int); 4] = [(0, -14), (-14, 0), (0, 14), (14, 0)]
+
+pub view Warp(loom: Loom) {
+  live count = loom.design.cards.size
+  live height = @count * spacing(@count)
+
+  <svg
+    class="warp"
+    viewBox="0 -200 520 400"
+    role="img"
+    aria-label="The cards' twists are {loom.twists().map(signed).join(", ")}"
+  >
+    <text class="heading" x="508" y="-184">"forward − back = twist"</text>
+    for at, card in loom.design.cards key at {
+      (x, y) = place_of(at, @count)
+      tally = loom.tallies[at]
+      <g transform="translate(0 {y})">
+        <Threads card={card} twist={tally.twist} card_x={x} belt_y={lane_y(at, @count) - y}/>
+        <Rope card={card} twist={tally.twist}/>
+        <Count tally={tally}/>
+      </g>
+    }
+    for at, card in loom.design.cards key at {
+      (x, y) = place_of(at, @count)
+      <g transform="translate({x} {y})"><Face card={card} twist={loom.tallies[at].twist}/></g>
+    }
+    <rect class="post" x={post_x} y={-@height / 2} width="12" height={@height} rx="6"/>
+  </svg>
+}
+
+fn spacing(card_count: Int) -> Int { min(352 / card_count, 30) }
+
+// The cards are staggered, so that each one's face can be seen.
+fn place_of(card: Int, card_count: Int) -> (Int, Int) {
+  (if card % 2 == 0 { 118 } else { 158 }, (2 * card + 1 - card_count) * spacing(card_count) / 2)
+}
+
+view Threads(card: Card, twist: Int, card_x: Int, belt_y: Int) {
+  <g class="threads">
+    for hole, yarn in card.threads key hole {
+      (dx, dy) = corners[(hole - twist).floor_mod(hole_count)]
+      <path
+        class.top={hole == top_hole(twist)}
+        d="M-4 {belt_y}L{card_x + dx} {dy}L{rope_start} {dy / 2}"
+        stroke={yarn.color}
+      />
+    }
+  </g>
+}
+
+view Face(card: Card, twist: Int) {
+  <g class="face" style.rotate="{twist * 90}deg">
+    <rect x="-17" y="-17" width="34" height="34" rx="6" transform="rotate(45)"/>
+    for hole, yarn in card.threads key hole {
+      <circle cx={corners[hole].0} cy={corners[hole].1} r="4.5" fill={yarn.color}/>
+    }
+  </g>
+  <text class="note" y="3.5">{card.top_thread(twist).label()}</text>
+}
+
+view Rope(card: Card, twist: Int) {
+  <g class="rope">
+    for is_near in [false, true] {
+      for hole, yarn in card.threads key hole {
+        <path class.near={is_near} d={strand(hole, twist, is_near)} stroke={yarn.color}/>
+      }
+    }
+  </g>
+}
+
+// A thread spirals from its hole to the post, where it's tied and can't turn. This gives the parts
+// of it that are on the near side of the rope, or else all of it.
+fn strand(hole: Int, twist: Int, only_near: Bool) -> Text {
+  var path = "", is_drawing = false
+  for along in 0..=rope_length by 2 {
+    turned = F64(twist * (rope_length - along)) / F64(rope_length)
+    angle = (F64(hole) - turned) * tau / 4.0
+    is_shown = not only_near or angle.sin() > -0.2
+    if is_shown {
+      path.add(
+        "{if is_drawing { "L" } else { "M" }}{rope_start + along} {(-7.0 * angle.cos()).to_fixed(1)}"
+      )
+    }
+
+    is_drawing = is_shown
+  }
+
+  path
+}
+
+view Count(tally: Tally) {
+  <text class="tally" x="476" y="4">"{tally.forward} − {tally.back} ="</text>
+  <text class="twist" class.zero={tally.twist == 0} x="508" y="4">{signed(tally.twist)}</text>
+}
+
+fn signed(twist: Int) -> Text {
+  if twist > 0 { "+{twist}" } else if twist < 0 { "−{-twist}" } else { "0" }
+}

@@ -1,0 +1,28 @@
+// The page's state: the loom, and the things that a player can do to it.
+import ./design { Design }
+import ./loom { Loom, Row }
+import ./patterns
+
+// A new design arrives with this much already woven, so that there's a belt to look at.
+const head_start_rows = 16
+
+pub var loom = with_head_start(patterns.all[0].design)
+pub live design = @loom.design
+
+// Goes up whenever the belt is replaced.
+pub var belt_number = 1
+
+fn with_head_start(design: Design) -> Loom {
+  var fresh = Loom(design)
+  for _ in 0..head_start_rows { _ = fresh.weave() }
+  fresh
+}
+
+pub fn weave() -> Row { @loom.weave() }
+
+pub fn unwind() { @loom.unwind() }
+
+pub fn start_new_belt() {
+  @loom = Loom(@design)
+  @belt_number += 1
+}
