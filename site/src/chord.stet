@@ -27,7 +27,10 @@ const shapes: List<Shape> = [
   Shape { suffix: "", semitones: [0, 4, 7] },
   Shape { suffix: "m", semitones: [0, 3, 7] },
   Shape { suffix: "dim", semitones: [0, 3, 6] },
-  Shape { suffix: "5", semitones: [0, 7] },
+  Shape { suffix: "", semitones: [0, 4] },
+  Shape { suffix: "m", semitones: [0, 3] },
+  // The digit is raised so that the chord G⁵ isn't taken for the yarn G5.
+  Shape { suffix: "⁵", semitones: [0, 7] },
   Shape { suffix: "sus2", semitones: [0, 2, 7] },
   Shape { suffix: "sus4", semitones: [0, 5, 7] },
   Shape { suffix: "6", semitones: [0, 4, 7, 9] },

@@ -13,6 +13,12 @@ test "a chord is named whatever its order and doubling" {
   expect name([:g3, :f4, :b4, :d5]) == "G7"
 }
 
+test "a bare third or fifth is named too" {
+  expect name([:c3, :e5]) == "C"
+  expect name([:c3, :a5]) == "Am"
+  expect name([:g3, :d4]) == "G⁵"
+}
+
 test "the lowest root decides between two names" {
   expect name([:c4, :e4, :g4, :a3]) == "Am7"
   expect name([:a4, :c3, :e4, :g4]) == "C6"
