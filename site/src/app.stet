@@ -3,6 +3,10 @@ import ./controls { Controls }
 import ./score { Score }
 import ./warp { Warp }
 import ./workshop
+import ./player
+import ./speaker { Speaker, WebAudio }
+
+with Speaker = WebAudio {}
 
 view Page() {
   <main class="dark">
@@ -13,8 +17,8 @@ view Page() {
       </hgroup>
     </header>
     <section class="panel" aria-label="The loom">
-      <div class="loom" key={workshop.belt_number}>
-        <Belt loom={workshop.loom}/>
+      <div class="loom" key={workshop.belt_number} style.--stroke="{player.stroke_seconds}s">
+        <Belt loom={workshop.loom} on.touch={player.replay(value)}/>
         <Warp loom={workshop.loom}/>
       </div>
       <Controls/>

@@ -9,3 +9,6 @@
 .unwinds { fill: var(--gold) }
 text { fill: var(--muted-foreground); font-size: 12px; text-anchor: middle }
 .newest text { fill: var(--linen); font-weight: 700 }
+
+.woven { cursor: pointer }
+.woven:hover { filter: brightness(1.25) }

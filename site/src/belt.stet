@@ -5,7 +5,7 @@ import ./loom { Loom, Row }
 
 const length = 700
 
-pub view Belt(loom: Loom) {
+pub view Belt(loom: Loom, on.touch: Row) {
   <svg
     class="belt"
     viewBox="{-length} -200 {length} 400"
@@ -16,7 +16,7 @@ pub view Belt(loom: Loom) {
     <g class="cloth" style.translate="{-loom.rows_woven * row_length - 20}px">
       <Fringe loom={loom}/>
       for row in loom.belt {
-        <BeltRow row={row} is_newest={row.number == loom.rows_woven}/>
+        <BeltRow row={row} is_newest={row.number == loom.rows_woven} on.touch={on.touch(row)}/>
       }
     </g>
   </svg>
@@ -37,11 +37,16 @@ view Fringe(loom: Loom) {
   </g>
 }
 
-view BeltRow(row: Row, is_newest: Bool) {
+view BeltRow(row: Row, is_newest: Bool, on.touch) {
   live edge = row.stitches.size * lane_width / 2
 
-  <g class="woven" class.newest={is_newest} transform="translate({row.number * row_length} 0)">
-    <Stitches row={row}/>
+  <g
+    class="woven"
+    class.newest={is_newest}
+    on.pointerdown={on.touch()}
+    transform="translate({row.number * row_length} 0)"
+  >
+    <Stitches row={row} is_new={is_newest}/>
     if row.unwinds {
       <rect class="unwinds" x={-row_length / 2} y={@edge + 7} width={row_length + 1} height="3"/>
     }

@@ -2,6 +2,7 @@
 import ./card { Lean }
 import ./chord
 import ./loom { Row }
+import ./strum
 
 pub const row_length = 26
 pub const lane_width = 18
@@ -18,11 +19,12 @@ table outline(lean: Lean) -> Literal {
 pub fn lane_y(card: Int, card_count: Int) -> Int { (2 * card + 1 - card_count) * lane_width / 2 }
 
 // The row is centered on the origin.
-pub view Stitches(row: Row) {
-  <g class="stitches">
+pub view Stitches(row: Row, is_new: Bool = false) {
+  <g class="stitches" class.new={is_new}>
     for card, stitch in row.stitches key card {
       <path
         d={outline(stitch.lean)}
+        style.--progress={strum.progress(card, row.stitches.size, row.number)}
         fill={stitch.yarn.color}
         transform="translate(0 {lane_y(card, row.stitches.size)})"
       />

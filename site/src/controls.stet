@@ -2,14 +2,22 @@
 import icons { Icon }
 import ./loom { Loom }
 import ./passage
+import ./player
 import ./workshop
 
 pub view Controls() {
   <div class="controls">
-    <button on.click={_ = workshop.weave()}><Icon name={icons.step_forward}/>"One row"</button>
+    <button class="primary" on.click={player.play_or_pause()}>
+      if player.is_playing {
+        <Icon name={icons.pause}/>"Pause"
+      } else {
+        <Icon name={icons.play}/>"Weave"
+      }
+    </button>
+    <button on.click={player.weave_one_row()}><Icon name={icons.step_forward}/>"One row"</button>
     <button
       disabled={not workshop.loom.is_twisted() or not workshop.loom.unwinding.is_empty()}
-      on.click={workshop.unwind()}
+      on.click={player.unwind()}
     >
       <Icon name={icons.rotate_ccw}/>"Unwind now"
     </button>

@@ -1,7 +1,8 @@
 import test_tabs { css, open_tab }
-import ./reading { belt_name, newest_row, twists }
+import ./speaker { Speaker }
+import ./reading { Listener, belt_name, newest_row, twists }
 
-with test_tabs
+with test_tabs, Speaker = Listener {}
 
 test "a row is woven from the threads that the cards show on top" {
   tab = open_tab("/")
@@ -21,8 +22,8 @@ test "each card shows its forward turns, its back turns and their difference" {
 test "unwinding ends with every twist at zero, and marks its rows on the belt" {
   tab = open_tab("/")
   tab.click("Unwind now")
-  expect tab.is_disabled("Unwind now") and tab.is_visible("Unwinding, with 8 rows to go.")
-  for _ in 0..8 { tab.click("One row") }
+  expect tab.is_disabled("Unwind now") and tab.is_visible("Unwinding, with 7 rows to go.")
+  for _ in 0..7 { tab.click("One row") }
   expect twists(tab) == List.filled(14, "0")
   expect tab.count(css(".belt .unwinds")) == 8
   expect tab.is_disabled("Unwind now") and tab.is_visible("Every card's twist is zero.")

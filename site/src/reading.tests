@@ -1,5 +1,7 @@
-// Reads the page's drawings back, for the page tests.
+// Reads the page's drawings and sounds back, for the page tests.
 import test_tabs { BrowserTab, css }
+import ./speaker { Speaker }
+import ./strum { Pluck }
 import ./yarn { Yarn }
 
 // The yarns of a drawn row, going by their colors alone.
@@ -20,3 +22,10 @@ pub fn newest_row(tab: BrowserTab) -> List<Yarn> { yarns_in(tab, ".belt .newest"
 pub fn twists(tab: BrowserTab) -> List<Text> { tab.texts(css(".warp .twist")) }
 
 pub fn belt_name(tab: BrowserTab) -> Text { tab.name_of(css(".belt")) }
+
+// Stands in for the loudspeaker. What it was given is in `Speaker.play.calls`.
+pub data Listener {}
+
+pub Listener is Speaker {
+  fn play(self, _plucks: [Pluck], _lead: F64) {}
+}

@@ -14,3 +14,10 @@ text { font-size: 11px; text-anchor: end; fill: var(--muted-foreground); font-va
 .note { fill: #33251a; font-size: 10px; font-weight: 700; text-anchor: middle }
 .twist { fill: var(--gold); font-size: 13px; font-weight: 700 }
 .twist.zero { fill: var(--linen) }
+
+.threads .top { animation: ring 500ms calc(80ms + var(--progress) * var(--stroke)) ease-out }
+@keyframes ring { from { stroke-width: 7 } }
+
+.shuttle { transition: translate max(var(--stroke), 200ms) ease-in-out }
+.shuttle path { fill: #b07c48; stroke: #4c331c }
+.shuttle rect { fill: var(--linen) }

@@ -3,6 +3,7 @@ import math { tau }
 import ./card { Card, Tally, hole_count, top_hole }
 import ./cloth { lane_y }
 import ./loom { Loom }
+import ./strum
 
 const rope_start = 205
 const rope_length = 180
@@ -22,11 +23,22 @@ pub view Warp(loom: Loom) {
     aria-label="The cards' twists are {loom.twists().map(signed).join(", ")}"
   >
     <text class="heading" x="508" y="-184">"forward − back = twist"</text>
+    <Shuttle row_number={loom.rows_woven} travel={@height / 2 - 12}/>
     for at, card in loom.design.cards key at {
       (x, y) = place_of(at, @count)
       tally = loom.tallies[at]
-      <g transform="translate(0 {y})">
-        <Threads card={card} twist={tally.twist} card_x={x} belt_y={lane_y(at, @count) - y}/>
+      <g
+        transform="translate(0 {y})"
+        style.--progress={strum.progress(at, @count, loom.rows_woven)}
+      >
+        // A new key for each row makes the top thread ring again.
+        <Threads
+          key={loom.rows_woven}
+          card={card}
+          twist={tally.twist}
+          card_x={x}
+          belt_y={lane_y(at, @count) - y}
+        />
         <Rope card={card} twist={tally.twist}/>
         <Count tally={tally}/>
       </g>
@@ -44,6 +56,16 @@ fn spacing(card_count: Int) -> Int { min(352 / card_count, 30) }
 // The cards are staggered, so that each one's face can be seen.
 fn place_of(card: Int, card_count: Int) -> (Int, Int) {
   (if card % 2 == 0 { 118 } else { 158 }, (2 * card + 1 - card_count) * spacing(card_count) / 2)
+}
+
+view Shuttle(row_number: Int, travel: Int) {
+  <g
+    class="shuttle"
+    style.translate="34px {if strum.is_downstroke(row_number) { travel } else { -travel }}px"
+  >
+    <path d="M0-34C11-18 11 18 0 34C-11 18-11-18 0-34Z"/>
+    <rect x="-3.5" y="-13" width="7" height="26" rx="3"/>
+  </g>
 }
 
 view Threads(card: Card, twist: Int, card_x: Int, belt_y: Int) {

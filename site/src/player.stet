@@ -1,0 +1,46 @@
+// Keeps time, and strums each row as it's woven.
+import ./loom { Row }
+import ./speaker { Speaker }
+import ./strum
+import ./workshop
+
+// Notes are sent this far ahead, so that a timer that's a little late doesn't spoil the beat.
+const lead = 80ms
+
+pub var is_playing = false
+
+live beat = 1m / workshop.design.tempo
+pub live stroke_seconds = @beat.float_seconds() * workshop.design.touch.spread
+
+task keep_time {
+  run while @is_playing
+
+  var due = Clock.monotonic()
+  loop {
+    now = Clock.monotonic()
+
+    // After a long stall, it carries on from here and doesn't rush to catch up.
+    if now - due > lead { due = now }
+    sound(workshop.weave(), lead - (Clock.monotonic() - due))
+    due = due + @beat
+    await sleep(due - Clock.monotonic())
+  }
+}
+
+pub fn play_or_pause() { @is_playing = not @is_playing }
+
+pub fn weave_one_row() {
+  @is_playing = false
+  sound(workshop.weave(), lead)
+}
+
+pub fn unwind() {
+  workshop.unwind()
+  @is_playing = true
+}
+
+pub fn replay(row: Row) { sound(row, lead) }
+
+fn sound(row: Row, after: Duration) {
+  Speaker.play(strum.plucks(row, @stroke_seconds), max(after, 0s).float_seconds())
+}

@@ -1,0 +1,94 @@
+// The way out to the loudspeaker. It's a port, so that a test can listen in its place.
+import browser
+import ./strum { Pluck }
+import ./synth
+import ./yarn { Yarn }
+
+pub port Speaker {
+  // Each pluck's delay is counted from `lead` seconds after now.
+  play(plucks: [Pluck], lead: F64)
+}
+
+// `input` is where each string is connected.
+data Sound { context: AudioContext, input: GainNode }
+
+// A browser allows sound only after a click or a key press, so this is made for the first note.
+var sound: Sound? = none
+var strings = Map<Yarn, AudioBuffer>()
+
+// The volume of the note that each card played last.
+var ringing = Map<Int, GainNode>()
+
+pub data WebAudio {}
+
+pub WebAudio is Speaker {
+  fn play(self, plucks: [Pluck], lead: F64) { play_aloud(plucks, lead) }
+}
+
+fn play_aloud(plucks: [Pluck], lead: F64) {
+  if @sound is none and window.supports("AudioContext") { @sound = open_sound() }
+  opened = @sound else return
+  if opened.context.state != :running { wake(opened.context) }
+  start = opened.context.current_time + lead
+  for pluck in plucks { ring(opened, pluck, start + pluck.delay) }
+}
+
+// A phone suspends a page's sound for a call, and doesn't always give it back unasked.
+action wake(context: AudioContext) {
+  overlap if running
+
+  // If the browser refuses, the next note asks again.
+  await context.resume() catch _ { return }
+}
+
+fn open_sound() -> Sound {
+  context = AudioContext()
+  input = GainNode(context, gain: 0.16)
+  echo = GainNode(context, gain: 0.35)
+  room = ConvolverNode(context, buffer: buffer_of(context, [
+    synth.room_echo(1, context.sample_rate),
+    synth.room_echo(2, context.sample_rate),
+  ]))
+  limiter = DynamicsCompressorNode(context, threshold: -10, knee: 8, ratio: 16)
+  input.connect(limiter)
+  input.connect(echo)
+  echo.connect(room)
+  room.connect(limiter)
+  limiter.connect(context.destination)
+  Sound { context, input }
+}
+
+fn ring(output: Sound, pluck: Pluck, time: F64) {
+  context = output.context
+
+  // Strings of the same pitch are tuned a few cents apart, so that they don't cancel each other.
+  cents = (pluck.card % 3 - 1) * 3
+  source = AudioBufferSourceNode(context, buffer: string_of(context, pluck.yarn), detune: cents)
+  volume = GainNode(context, gain: pluck.loudness)
+  panner = StereoPannerNode(context, pan: pluck.pan)
+  source.connect(volume)
+  volume.connect(panner)
+  panner.connect(output.input)
+  source.start(time)
+
+  // The card's last note is damped, or it would blur into the new chord.
+  if @ringing.get(pluck.card) is some(last) { _ = last.gain.set_target_at_time(0, time, 0.06) }
+  @ringing[pluck.card] = volume
+}
+
+fn string_of(context: AudioContext, yarn: Yarn) -> AudioBuffer {
+  if @strings.get(yarn) is some(known) { return known }
+  made = buffer_of(context, [synth.plucked_string(yarn.hertz(), context.sample_rate)])
+  @strings[yarn] = made
+  made
+}
+
+fn buffer_of(context: AudioContext, channels: [List<F32>]) -> AudioBuffer {
+  buffer = AudioBuffer(
+    length: channels[0].size,
+    number_of_channels: channels.size,
+    sample_rate: context.sample_rate,
+  )
+  for channel, samples in channels { buffer.copy_to_channel(samples, channel) }
+  buffer
+}
