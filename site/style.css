@@ -8,6 +8,7 @@
   --gold: #e9b850;
   --clash: #ff7d6b;
   --panel: #261e19;
+  --well: #362b24;
   --seam: #41342b;
 }
 
@@ -22,6 +23,16 @@ h2 { font-size: 1.375rem }
 
 /* The columns are in the ratio of the two drawings' lengths, so that their threads meet. */
 .loom { display: grid; grid-template-columns: minmax(0, 700fr) minmax(0, 520fr); padding: 0.25rem 0.25rem 0 0; border-radius: 14px 14px 0 0; background: radial-gradient(ellipse at 55% 50%, #33271f, #17110e 85%) }
+
+.editors { display: grid; grid-template-columns: repeat(auto-fit, minmax(min(36rem, 100%), 1fr)); gap: 1rem }
+.editor { display: flex; flex-direction: column; gap: 0.875rem; padding: 1rem }
+.editor footer { display: flex; flex-wrap: wrap; align-items: center; gap: 0.5rem; margin-top: auto }
+.editor footer label { display: flex; align-items: center; gap: 0.5rem; margin-left: auto; white-space: nowrap }
+
+.group-0 { --group: #eadfca }
+.group-1 { --group: #8fc7e8 }
+.group-2 { --group: #eaa3bd }
+.group-3 { --group: #a9d68f }
 
 @media (prefers-reduced-motion: reduce) {
   .loom * { transition: none !important; animation: none !important }

@@ -1,6 +1,7 @@
 import ./belt { Belt }
 import ./controls { Controls }
 import ./score { Score }
+import ./threading { Threading }
 import ./warp { Warp }
 import ./workshop
 import ./player
@@ -24,5 +25,6 @@ view Page() {
       <Controls/>
     </section>
     <div class="panel"><Score design={workshop.design}/></div>
+    <div class="editors"><Threading/></div>
   </main>
 }

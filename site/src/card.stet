@@ -7,6 +7,9 @@ pub const group_count = 4
 pub type Hole = Int where 0 <= it < hole_count
 pub type Group = Int where 0 <= it < group_count
 
+// Groups have Roman numerals, since letters are notes and digits are holes.
+pub fn group_name(group: Group) -> Text { ["I", "II", "III", "IV"][group] }
+
 // `twist` is what a turn adds to the twist behind the card.
 pub table Turn | twist: Int {
   forward      | 1

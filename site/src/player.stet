@@ -3,9 +3,13 @@ import ./loom { Row }
 import ./speaker { Speaker }
 import ./strum
 import ./workshop
+import ./yarn { Yarn }
 
 // Notes are sent this far ahead, so that a timer that's a little late doesn't spoil the beat.
 const lead = 80ms
+
+// A yarn that's tried out is on no card, so it damps only the one that was tried before it.
+const in_hand = -1
 
 pub var is_playing = false
 
@@ -40,6 +44,10 @@ pub fn unwind() {
 }
 
 pub fn replay(row: Row) { sound(row, lead) }
+
+pub fn try_out(yarn: Yarn) {
+  Speaker.play([strum.Pluck { card: in_hand, yarn, loudness: 2.0 }], 0.0)
+}
 
 fn sound(row: Row, after: Duration) {
   Speaker.play(strum.plucks(row, @stroke_seconds), max(after, 0s).float_seconds())

@@ -22,7 +22,24 @@ pub fn weave() -> Row { @loom.weave() }
 
 pub fn unwind() { @loom.unwind() }
 
-pub fn start_new_belt() {
-  @loom = Loom(@design)
+pub fn start_new_belt() { replace_loom(Loom(@design)) }
+
+fn replace_loom(take fresh: Loom) {
+  @loom = fresh
   @belt_number += 1
+}
+
+pub fn change(make_change: fn(edit Design)) {
+  var changed = @design
+  make_change(edit changed)
+  put_on_loom(changed)
+}
+
+// The same belt carries on, unless the change makes it wider or narrower.
+fn put_on_loom(take next: Design) {
+  if next.cards.size == @design.cards.size {
+    @loom.revise(next)
+  } else {
+    replace_loom(with_head_start(next))
+  }
 }

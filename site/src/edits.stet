@@ -1,0 +1,48 @@
+// The changes that a player can make to a design. One that would pass a limit does nothing.
+import ./card { Card, Hole, group_count }
+import ./design { Design, max_cards }
+import ./yarn { Yarn }
+
+pub type CardChange = thread(hole: Hole, yarn: Yarn) | flip | regroup
+
+// With `is_mirrored`, the card that's as far from the other edge is changed to match.
+pub fn change_card(edit design: Design, at: Int, change: CardChange, is_mirrored: Bool) {
+  require 0 <= at < design.cards.size
+
+  was = copy design.cards[at]
+  twin = if is_mirrored { design.cards.size - 1 - at } else { at }
+
+  // The twin is changed first, since it may be the card itself.
+  match change {
+    :thread(hole, yarn) => {
+      design.cards[twin].threads[hole] = yarn
+      design.cards[at].threads[hole] = yarn
+    }
+    :flip => {
+      design.cards[twin].slant = was.slant
+      design.cards[at].slant = was.slant.flipped()
+    }
+    :regroup => {
+      group = (was.group + 1) % group_count
+      design.cards[twin].group = group
+      design.cards[at].group = group
+    }
+  }
+}
+
+pub fn can_widen(design: Design) -> Bool { design.cards.size + 2 <= max_cards }
+
+pub fn can_narrow(design: Design) -> Bool { design.cards.size > 2 }
+
+// Adds a copy of the card at each edge, so that a symmetrical belt stays so.
+pub fn widen(edit design: Design) {
+  if not can_widen(design) { return }
+  var cards: List<Card> = design.cards
+  cards.push(cards[cards.size - 1].mirrored())
+  cards.insert(0, cards[0].mirrored())
+  design.cards = cards
+}
+
+pub fn narrow(edit design: Design) {
+  if can_narrow(design) { design.cards = design.cards[1..design.cards.size - 1].list() }
+}

@@ -1,0 +1,17 @@
+test "narrowing takes back a widening" (design: Design) {
+  var changed = design
+  widen(edit changed)
+  if can_widen(design) { narrow(edit changed) }
+  expect changed == design
+}
+
+test "a middle card, which is its own twin, is changed just once" {
+  var design = Design {
+    cards: [Card { threads: [:c3; 4], slant: :s, group: 3 }],
+    plan: [[:rest; 4]],
+  }
+
+  change_card(edit design, 0, :flip, true)
+  change_card(edit design, 0, :regroup, true)
+  expect design.cards[0].slant == :z and design.cards[0].group == 0
+}
