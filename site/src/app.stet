@@ -2,6 +2,7 @@ import ./belt { Belt }
 import ./controls { Controls }
 import ./score { Score }
 import ./threading { Threading }
+import ./planning { Planning }
 import ./warp { Warp }
 import ./workshop
 import ./player
@@ -25,6 +26,6 @@ view Page() {
       <Controls/>
     </section>
     <div class="panel"><Score design={workshop.design}/></div>
-    <div class="editors"><Threading/></div>
+    <div class="editors"><Threading/><Planning/></div>
   </main>
 }

@@ -47,7 +47,7 @@ view BeltRow(row: Row, is_newest: Bool, on.touch) {
     transform="translate({row.number * row_length} 0)"
   >
     <Stitches row={row} is_new={is_newest}/>
-    if row.unwinds {
+    if row.unwinds() {
       <rect class="unwinds" x={-row_length / 2} y={@edge + 7} width={row_length + 1} height="3"/>
     }
     if chord.name(row.yarns()) is some(name) {

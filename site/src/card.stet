@@ -17,6 +17,14 @@ pub table Turn | twist: Int {
   rest         | 0
 }
 
+pub fn Turn.opposite(self) -> Turn {
+  match self {
+    :forward => :back
+    :back => :forward
+    :rest => :rest
+  }
+}
+
 // Threads enter a card from one face or the other, which weavers call S and Z.
 pub type Slant = s | z
 
@@ -33,6 +41,10 @@ pub fn Card.mirrored(self) -> Card { Card { ..self, slant: @slant.flipped() } }
 pub fn top_hole(twist: Int) -> Hole { twist.floor_mod(hole_count) }
 
 pub fn Card.top_thread(self, twist: Int) -> Yarn { @threads[top_hole(twist)] }
+
+pub fn signed(twist: Int) -> Text {
+  if twist > 0 { "+{twist}" } else if twist < 0 { "−{-twist}" } else { "0" }
+}
 
 // The turns that a card has made since its belt was begun.
 pub type Tally { pub readonly forward: Int, pub readonly back: Int, pub readonly twist: Int }

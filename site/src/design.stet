@@ -1,5 +1,5 @@
 // All that a player chooses: the threading, the plan of turns, and how it's played.
-import ./card { Card, Turn }
+import ./card { Card, Group, Turn }
 
 pub const max_cards = 16
 pub const max_steps = 16
@@ -33,3 +33,8 @@ pub data Design {
   tempo: Tempo = 80,
   touch: Touch = :roll,
 }
+
+// The twist that one pass through the plan adds to each card of a group.
+pub fn Design.twist_per_pass(self, group: Group) -> Int { @plan.sum(step => step[group].twist) }
+
+pub fn Design.has_cards_in(self, group: Group) -> Bool { @cards.any(card => card.group == group) }

@@ -1,6 +1,6 @@
 // The changes that a player can make to a design. One that would pass a limit does nothing.
-import ./card { Card, Hole, group_count }
-import ./design { Design, max_cards }
+import ./card { Card, Group, Hole, Turn, group_count }
+import ./design { Design, max_cards, max_steps }
 import ./yarn { Yarn }
 
 pub type CardChange = thread(hole: Hole, yarn: Yarn) | flip | regroup
@@ -45,4 +45,51 @@ pub fn widen(edit design: Design) {
 
 pub fn narrow(edit design: Design) {
   if can_narrow(design) { design.cards = design.cards[1..design.cards.size - 1].list() }
+}
+
+table next_choice(turn: Turn) -> Turn {
+  :forward => :back
+  :back    => :rest
+  :rest    => :forward
+}
+
+pub fn cycle_turn(edit design: Design, step: Int, group: Group) {
+  design.plan[step][group] = next_choice(design.plan[step][group])
+}
+
+// The new step repeats the last one.
+pub fn add_step(edit design: Design) {
+  if design.plan.size < max_steps {
+    design.plan = design.plan + [design.plan[design.plan.size - 1]]
+  }
+}
+
+pub fn remove_step(edit design: Design) {
+  if design.plan.size > 1 { design.plan = design.plan[..design.plan.size - 1].list() }
+}
+
+// A figure sets all of one group's turns at once.
+pub table Figure | label: Str {
+  all_forward    | "Always forward"
+  all_back       | "Always back"
+  four_and_four  | "Four forward, four back"
+  half_speed     | "Turn, rest, turn, rest"
+  reversed       | "Reverse each turn"
+  delayed        | "Move one step later"
+}
+
+pub fn apply_figure(edit design: Design, group: Group, figure: Figure) {
+  was = design.plan.map(step => step[group])
+  for step in 0..was.size { design.plan[step][group] = figure.turn_at(step, was) }
+}
+
+fn Figure.turn_at(self, step: Int, was: [Turn]) -> Turn {
+  match self {
+    :all_forward => :forward
+    :all_back => :back
+    :four_and_four => if step % 8 < 4 { :forward } else { :back }
+    :half_speed => if step % 2 == 0 { :forward } else { :rest }
+    :reversed => was[step].opposite()
+    :delayed => was[(step - 1).floor_mod(was.size)]
+  }
 }

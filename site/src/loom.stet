@@ -8,8 +8,10 @@ import ./yarn { Yarn }
 // Older rows have been wound out of sight, and are forgotten.
 pub const rows_kept = 40
 
-// `number` counts from 1, and `unwinds` is true of the rows of an unwinding passage.
-pub data Row { key number: Int, stitches: List<Stitch>, unwinds: Bool }
+// `number` counts from 1. `step` is the plan's step that wove it, or none in an unwinding passage.
+pub data Row { key number: Int, stitches: List<Stitch>, step: Int? }
+
+pub fn Row.unwinds(self) -> Bool { @step is none }
 
 pub fn Row.yarns(self) -> List<Yarn> { @stitches.map(stitch => stitch.yarn) }
 
@@ -72,13 +74,14 @@ pub fn Loom.weave(edit self) -> Row {
   tallies = List.filled_by(turns.size, at => @tallies[at].after(turns[at]))
   stitches =
     List.filled_by(turns.size, at => @design.cards[at].stitch(turns[at], tallies[at].twist))
-  row = Row { number: @rows_woven + 1, stitches, unwinds: not @unwinding.is_empty() }
+  step = if @unwinding.is_empty() { some(@next_step) } else { none }
+  row = Row { number: @rows_woven + 1, stitches, step }
   @tallies = tallies
   @rows_woven = row.number
   if @belt.size >= rows_kept { _ = @belt.remove(0) }
   @belt.push(row)
 
-  if row.unwinds {
+  if row.unwinds() {
     _ = @unwinding.remove(0)
   } else if @next_step + 1 < @design.plan.size {
     @next_step += 1

@@ -28,7 +28,7 @@ test "a pass is finished before the cards are unwound, and then the plan starts 
   expect woven(drifting, 4).unwinding.size == 4
   expect woven(drifting, 8).twists() == [0, 0]
   loom = woven(drifting, 9)
-  expect loom.belt.filter(row => row.unwinds).map(row => row.number) == [5, 6, 7, 8]
+  expect loom.belt.filter(row => row.unwinds()).map(row => row.number) == [5, 6, 7, 8]
   expect loom.belt[8].stitches == loom.belt[0].stitches
 }
 
@@ -38,7 +38,7 @@ test "a twist that just meets the limit is unwound" {
 
 test "a plan that undoes its own twist is never interrupted" {
   loom = woven(Design { ..drifting, plan: [[:forward; 4], [:back; 4]], twist_limit: 1 }, 10)
-  expect not loom.belt.any(row => row.unwinds)
+  expect not loom.belt.any(row => row.unwinds())
 }
 
 test "rethreading during a passage composes the rest of it for the new notes" {

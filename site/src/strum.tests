@@ -2,11 +2,7 @@ import ./card { Stitch }
 
 fn row(number: Int) -> Row {
   turned = Stitch { yarn: :c4, lean: :rising }
-  Row {
-    number,
-    stitches: [turned, turned, Stitch { yarn: :g3, lean: :level }, turned],
-    unwinds: false,
-  }
+  Row { number, stitches: [turned, turned, Stitch { yarn: :g3, lean: :level }, turned], step: 0 }
 }
 
 test "rows are strummed down and up by turns" {

@@ -1,6 +1,6 @@
 // Draws what isn't woven yet: the threads, the cards that they run through, and the twist behind.
 import math { tau }
-import ./card { Card, Tally, hole_count, top_hole }
+import ./card { Card, Tally, hole_count, signed, top_hole }
 import ./cloth { lane_y }
 import ./loom { Loom }
 import ./strum
@@ -124,8 +124,4 @@ fn strand(hole: Int, twist: Int, only_near: Bool) -> Text {
 view Count(tally: Tally) {
   <text class="tally" x="476" y="4">"{tally.forward} − {tally.back} ="</text>
   <text class="twist" class.zero={tally.twist == 0} x="508" y="4">{signed(tally.twist)}</text>
-}
-
-fn signed(twist: Int) -> Text {
-  if twist > 0 { "+{twist}" } else if twist < 0 { "−{-twist}" } else { "0" }
 }

@@ -8,6 +8,7 @@ const head_start_rows = 16
 
 pub var loom = with_head_start(patterns.all[0].design)
 pub live design = @loom.design
+pub live newest_step = @loom.belt.last()?.step
 
 // Goes up whenever the belt is replaced.
 pub var belt_number = 1
