@@ -1,15 +1,15 @@
 // A design as one line of text, for links, for saving and for the ready-made patterns.
 //
 // Dots separate the cards, the plan, the twist limit, the tempo and the touch. So
-// "c3e4g4a5s1-a3a3a3a3z2.ffrr-bfrr.16.80.roll" has two cards, each with its four yarns, its slant
-// and its group, and two steps, each with a turn for every group.
-import ./card { Card, Group, Slant, Turn }
+// "c3e4g4a5s1-a3a3a3a3z2.fb-ff-rr-rr.16.80.roll" has two cards, each with its four yarns, its slant
+// and its group, and then each group's turns in a plan of two steps.
+import ./card { Card, Group, Slant, Turn, group_count }
 import ./design { Design, Pack, Plan, Step, Tempo, Touch, TwistLimit }
 import ./yarn { Yarn }
 
 pub fn write(design: Design) -> Text {
   cards = design.cards.map(write_card).join("-")
-  plan = design.plan.map(step => step.map(initial).join("")).join("-")
+  plan = List.filled_by(group_count, group => write_turns(design.plan, group)).join("-")
   "{cards}.{plan}.{design.twist_limit}.{design.tempo}.{design.touch.name}"
 }
 
@@ -18,18 +18,19 @@ fn write_card(card: Card) -> Text {
   "{yarns}{card.slant.name}{card.group + 1}"
 }
 
+fn write_turns(plan: Plan, group: Group) -> Text { plan.map(step => initial(step[group])).join("") }
+
 fn initial(turn: Turn) -> Text { turn.name.first_bytes(1) }
 
 // The text may come from anywhere. This returns none unless it's a whole design within the limits.
 pub fn parse(text: Str) -> Design? {
   [cards, plan, twist_limit, tempo, touch] = text.split('.').list() else return none
-  var pack = List<Card>(), steps = List<Step>()
+  var pack = List<Card>()
   for word in cards.split('-') { pack.push(try parse_card(word)) }
-  for word in plan.split('-') { steps.push(try parse_step(word)) }
 
   Design {
     cards: try Pack.of(pack),
-    plan: try Plan.of(steps),
+    plan: try parse_plan(plan),
     twist_limit: try TwistLimit.of(try twist_limit.to_int()),
     tempo: try Tempo.of(try tempo.to_int()),
     touch: try Touch.from_name(touch),
@@ -45,12 +46,15 @@ fn parse_card(word: Str) -> Card? {
   Card { threads: [a, b, c, d], slant, group }
 }
 
-fn parse_step(word: Str) -> Step? {
-  if word.size != 4 { return none }
-  var step: Step = [:rest; 4]
-  for group, letter in word.bytes {
-    step[group] = try Turn.all.first_where(turn => initial(turn) == "{Char(letter)}")
+fn parse_plan(text: Str) -> Plan? {
+  words = text.split('-').list()
+  if words.size != group_count or words.any(word => word.size != words[0].size) { return none }
+  var steps = List.filled(words[0].size, [Turn.rest; 4])
+  for group, word in words {
+    for step, letter in word.bytes {
+      steps[step][group] = try Turn.all.first_where(turn => initial(turn) == "{Char(letter)}")
+    }
   }
 
-  step
+  Plan.of(steps)
 }

@@ -1,4 +1,4 @@
-const sample = "c3e4g4a5s1-a3a3a3a3z2.ffrr-bfrr.16.80.roll"
+const sample = "c3e4g4a5s1-a3a3a3a3z2.fb-ff-rr-rr.16.80.roll"
 
 test "the sample means what the comment says" {
   expect parse(sample) == Design {
@@ -28,8 +28,10 @@ test "a part that's misspelled or out of range is refused" {
     ("s1", "s5"),
     ("s1", "s0"),
     ("z2", "x2"),
-    ("ffrr", "ffxr"),
-    ("ffrr", "ffrrf"),
+    ("fb", "fx"),
+    ("fb", "fbf"),
+    ("fb", "fb-fb"),
+    ("fb-ff-rr-rr", "---"),
     (".16.", ".0."),
     (".16.", ".25."),
     (".80.", ".0."),
@@ -38,9 +40,13 @@ test "a part that's misspelled or out of range is refused" {
   expect parse(sample.replace(good, bad)) is none
 }
 
+fn with_steps(count: Int) -> Text {
+  sample.replace("fb-ff-rr-rr", List.filled(4, "f".repeat(count)).join("-"))
+}
+
 test "sixteen cards or steps are allowed, and no more" {
   expect parse("a3a3a3a3z2-".repeat(14) + sample) is not none
   expect parse("a3a3a3a3z2-".repeat(15) + sample) is none
-  expect parse(sample.replace("ffrr-", "ffrr-".repeat(15))) is not none
-  expect parse(sample.replace("ffrr-", "ffrr-".repeat(16))) is none
+  expect parse(with_steps(16)) is not none
+  expect parse(with_steps(17)) is none
 }

@@ -10,7 +10,7 @@ pub const all: List<Pattern> = [
     about: "Four chords over a wandering bass",
     design: symmetrical(
       "a3f3c3g3s2-a3f3c3g3z2-e5c4c3g3s1-c4c5c4g3s1-a3c4e5d4s1-c4a3c4d5s1-e5c4c3d4s1"
-        + ".ffff-ffff-ffff-ffff-bbbb-bbbb-bbbb-bbbb-ffff-ffff-ffff-ffff-ffff-ffff-bfff-bfff.16.60.roll"
+        + ".ffffbbbbffffffbb-ffffbbbbffffffff-ffffffffffffffff-bbbbffffbbbbffff.16.60.roll"
     ),
   },
 ]
