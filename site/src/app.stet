@@ -3,6 +3,7 @@ import ./controls { Controls }
 import ./score { Score }
 import ./threading { Threading }
 import ./planning { Planning }
+import ./toolbar { Toolbar }
 import ./warp { Warp }
 import ./workshop
 import ./player
@@ -17,6 +18,7 @@ view Page() {
         <h1>"Card Woven Chords"</h1>
         <p>"Every thread is a note. Turn the cards, and the belt that they weave is the score."</p>
       </hgroup>
+      <Toolbar/>
     </header>
     <section class="panel" aria-label="The loom">
       <div class="loom" key={workshop.belt_number} style.--stroke="{player.stroke_seconds}s">

@@ -37,6 +37,10 @@ pub data Card { threads: [Yarn; 4], slant: Slant, group: Group }
 // The card that mirrors this one across the middle of a belt.
 pub fn Card.mirrored(self) -> Card { Card { ..self, slant: @slant.flipped() } }
 
+pub fn with_mirror_image(half: [Card]) -> List<Card> {
+  half + half.reversed().map(card => card.mirrored())
+}
+
 // Four quarter turns make a whole one, so the twist alone says which hole is on top.
 pub fn top_hole(twist: Int) -> Hole { twist.floor_mod(hole_count) }
 

@@ -1,5 +1,6 @@
 // Ready-made designs to start from.
-import ./design { Design, Pack }
+import ./card
+import ./design { Design }
 import ./notation
 
 pub data Pattern { key name: Text, about: Text, design: Design }
@@ -13,11 +14,43 @@ pub const all: List<Pattern> = [
         + ".ffffbbbbffffffbb-ffffbbbbffffffff-ffffffffffffffff-bbbbffffbbbbffff.16.60.roll"
     ),
   },
+  Pattern {
+    name: "Ram's Horns",
+    about: "Two pairs of cards turn against the rest",
+    design: symmetrical(
+      "d3a3d3a3z2-d5e4g3a3s1-a3e5d4a3s3-f3a3d5e4s3-d4a3b3e5s1-d5e4g3a3s1"
+        + ".ffffffff-ffffbbbb-ffffbbbb-bbbbbbbb.24.90.strum"
+    ),
+  },
+  Pattern {
+    name: "River Harp",
+    about: "Slow ripples of blue and green",
+    design: written(
+      "a3f3g3g3z2-a5a4g3g4s1-a4a5g4g3s1-a3f4g5a4s1-a4f3g4g5s1-e5f4g3g4s1-a4c5g4a3s1-a3a4e5g4s1-a4a3g4d5s1-a3f3c3g3s2"
+        + ".ffffffbbbbff-ffffffbbbbbb-ffffffffffff-frfrfrfrfrfr.12.45.harp"
+    ),
+  },
+  Pattern {
+    name: "Bramble",
+    about: "A thorny plan that takes clever unwinding",
+    design: symmetrical(
+      "g3f3g3a3z2-b5a4g3a3s1-g3a5b4a3s1-g3f3b5a4s3-b4f3g3c5s3-d5f4g3a3s4"
+        + ".ffffffbb-ffffbbbb-bbffffff-ffrrffrf.15.70.roll"
+    ),
+  },
+  Pattern {
+    name: "First Lesson",
+    about: "Four cards and three notes, to build on",
+    design: symmetrical(
+      "c3e4g5e4s1-e4c3e4g5s1" + ".ffffffbb-ffffffff-ffffbbbb-frfrfrfr.12.80.harp"
+    ),
+  },
 ]
+
+fn written(text: Str) -> Design { notation.parse(text) else panic("a pattern is misspelled") }
 
 // The text gives half of the cards, from an edge of the belt to its middle.
 fn symmetrical(text: Str) -> Design {
-  half = notation.parse(text) else panic("a pattern is misspelled")
-  cards = half.cards + half.cards.reversed().map(card => card.mirrored())
-  Design { ..half, cards: Pack.of(cards) else panic("a pattern is too wide") }
+  half = written(text)
+  Design { ..half, cards: card.with_mirror_image(half.cards) }
 }

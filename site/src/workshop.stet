@@ -30,6 +30,8 @@ fn replace_loom(take fresh: Loom) {
   @belt_number += 1
 }
 
+pub fn start_from(next: Design) { replace_loom(with_head_start(next)) }
+
 pub fn change(make_change: fn(edit Design)) {
   var changed = @design
   make_change(edit changed)

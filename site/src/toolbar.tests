@@ -1,0 +1,26 @@
+import test_tabs { css, open_tab }
+import ./reading { Listener, newest_row, twists }
+import ./speaker { Speaker }
+
+with test_tabs, Speaker = Listener {}
+
+test "every pattern arrives twisted, and unwinds to zero without a clash" {
+  set_time_limit(120s)
+  tab = open_tab("/")
+  for pattern in patterns.all {
+    tab.click("Patterns")
+    tab.click(pattern.name)
+    expect tab.count(css(".score .unwinding .clash")) == 0
+    tab.click("Unwind now")
+    while tab.count(css(".doing.unwinding")) > 0 { tab.click("One row") }
+    expect twists(tab) == List.filled(pattern.design.cards.size, "0")
+  }
+}
+
+test "each surprise is different" {
+  tab = open_tab("/")
+  tab.click("Surprise me")
+  first = tab.texts(css("#threading"))
+  tab.click("Surprise me")
+  expect tab.texts(css("#threading")) != first
+}
