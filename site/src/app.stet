@@ -1,3 +1,4 @@
+import widgets/tooltips
 import ./belt { Belt }
 import ./controls { Controls }
 import ./score { Score }
@@ -29,5 +30,6 @@ view Page() {
     </section>
     <div class="panel"><Score design={workshop.design}/></div>
     <div class="editors"><Threading/><Planning/></div>
+    <tooltips.Tooltips/>
   </main>
 }

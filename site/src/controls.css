@@ -2,3 +2,5 @@
 .primary { min-width: 7rem }
 .doing { flex: 1 1 16rem; margin: 0 0.5rem; color: var(--muted-foreground) }
 .doing.unwinding { color: var(--gold) }
+input { width: 6.5rem }
+.tempo { min-width: 4.75rem; color: var(--muted-foreground); font-size: 0.8125rem }

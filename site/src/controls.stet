@@ -1,5 +1,6 @@
 // The buttons that work the loom, and a line that says what it's doing.
 import icons { Icon }
+import ./design { Touch, max_tempo, min_tempo }
 import ./loom { Loom }
 import ./passage
 import ./player
@@ -27,7 +28,33 @@ pub view Controls() {
     <p class="doing" class.unwinding={not workshop.loom.unwinding.is_empty()}>
       {describe(workshop.loom)}
     </p>
+    <Playing/>
   </div>
+}
+
+view Playing() {
+  <div class="segmented" role="group" aria-label="Touch">
+    for touch in Touch.all {
+      <button
+        aria-pressed={touch == workshop.design.touch}
+        on.click={workshop.change(design => design.touch = touch)}
+      >
+        {touch.label}
+      </button>
+    }
+  </div>
+
+  // The tempo changes when the slider is let go, so that a drag is one step for Undo.
+  <input
+    type="range"
+    aria-label="Tempo"
+    min={min_tempo}
+    max={max_tempo}
+    step="5"
+    value={workshop.design.tempo}
+    on.change={workshop.change(design => design.tempo = value)}
+  />
+  <span class="tempo">"{workshop.design.tempo} rows/min"</span>
 }
 
 fn describe(loom: Loom) -> Text {

@@ -58,3 +58,16 @@ test "touching a row of the belt plays it again, and turns no cards" {
   expect chords_heard() == [yarns_in(tab, ".belt .woven:nth-last-child(3)")]
   expect belt_name(tab) == "A belt of 16 rows"
 }
+
+test "the tempo sets how often rows come, and the touch how far their notes are spread" {
+  tab = open_tab("/")
+  tab.type("Tempo", "120")
+  tab.click("Harp")
+  expect tab.is_visible("120 rows/min")
+  tab.click("Weave")
+  wait(4900ms)
+  expect chords_heard().size == 10
+
+  // The eighth of fourteen cards is halfway through a row of half a second.
+  expect Speaker.play.calls[0].args.plucks[7].delay == 0.25
+}

@@ -7,6 +7,24 @@ import ./workshop
 
 pub view Toolbar() {
   <div class="row" style.--gap="0.375rem">
+    <button
+      class="ghost icon"
+      aria-label="Undo"
+      data-tip="Undo a change to the design"
+      disabled={not workshop.can_undo}
+      on.click={workshop.undo()}
+    >
+      <Icon name={icons.undo_2}/>
+    </button>
+    <button
+      class="ghost icon"
+      aria-label="Redo"
+      data-tip="Redo"
+      disabled={not workshop.can_redo}
+      on.click={workshop.redo()}
+    >
+      <Icon name={icons.redo_2}/>
+    </button>
     <menus.Menu>
       view label() { "Patterns"<Icon name={icons.chevron_down}/> }
       for pattern in patterns.all {

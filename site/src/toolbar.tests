@@ -24,3 +24,24 @@ test "each surprise is different" {
   tab.click("Surprise me")
   expect tab.texts(css("#threading")) != first
 }
+
+test "Undo brings back a design that a pattern replaced, and Redo goes forward again" {
+  tab = open_tab("/")
+  tab.click(css("#threading-0-0"))
+  tab.click("Patterns")
+  tab.click("First Lesson")
+  tab.click("Undo")
+  expect tab.texts(css("#threading-0-0")) == ["E4"] and twists(tab).size == 14
+  tab.click("Redo")
+  expect twists(tab).size == 4 and tab.is_disabled("Redo")
+}
+
+test "a change that's made twice is undone once, and Undo unpicks no weaving" {
+  tab = open_tab("/")
+  tab.click(css("#threading-1-0"))
+  tab.click(css("#threading-1-0"))
+  tab.click("One row")
+  tab.click("Undo")
+  expect tab.texts(css("#threading-1-0")) == ["F3"] and tab.is_disabled("Undo")
+  expect newest_row(tab)[0] == :e4 and twists(tab)[0] == "+9"
+}

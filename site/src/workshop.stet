@@ -1,4 +1,5 @@
 // The page's state: the loom, and the things that a player can do to it.
+import extra/undo { History }
 import ./design { Design }
 import ./loom { Loom, Row }
 import ./patterns
@@ -9,6 +10,10 @@ const head_start_rows = 16
 pub var loom = with_head_start(patterns.all[0].design)
 pub live design = @loom.design
 pub live newest_step = @loom.belt.last()?.step
+
+var history = History<Design>.new()
+pub live can_undo = @history.can_undo()
+pub live can_redo = @history.can_redo()
 
 // Goes up whenever the belt is replaced.
 pub var belt_number = 1
@@ -30,12 +35,27 @@ fn replace_loom(take fresh: Loom) {
   @belt_number += 1
 }
 
-pub fn start_from(next: Design) { replace_loom(with_head_start(next)) }
+pub fn start_from(next: Design) {
+  if next != @design { @history.record(@design) }
+  replace_loom(with_head_start(next))
+}
 
 pub fn change(make_change: fn(edit Design)) {
   var changed = @design
   make_change(edit changed)
+  if changed == @design { return }
+  @history.record(@design)
   put_on_loom(changed)
+}
+
+pub fn undo() {
+  var earlier = @design
+  if @history.undo(edit earlier) { put_on_loom(earlier) }
+}
+
+pub fn redo() {
+  var later = @design
+  if @history.redo(edit later) { put_on_loom(later) }
 }
 
 // The same belt carries on, unless the change makes it wider or narrower.
