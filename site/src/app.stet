@@ -1,3 +1,4 @@
+import widgets/toasts
 import widgets/tooltips
 import ./belt { Belt }
 import ./controls { Controls }
@@ -31,5 +32,6 @@ view Page() {
     <div class="panel"><Score design={workshop.design}/></div>
     <div class="editors"><Threading/><Planning/></div>
     <tooltips.Tooltips/>
+    <toasts.ToastList/>
   </main>
 }

@@ -1,6 +1,7 @@
 // The buttons that act on the design as a whole.
 import icons { Icon }
 import widgets/menus
+import ./links
 import ./patterns
 import ./surprise
 import ./workshop
@@ -36,5 +37,6 @@ pub view Toolbar() {
     <button on.click={workshop.start_from(surprise.make_up(Random.below(1_000_000_000)))}>
       <Icon name={icons.dices}/>"Surprise me"
     </button>
+    <button on.click={links.share()}><Icon name={icons.link}/>"Share"</button>
   </div>
 }

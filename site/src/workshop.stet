@@ -1,13 +1,14 @@
 // The page's state: the loom, and the things that a player can do to it.
 import extra/undo { History }
 import ./design { Design }
+import ./keeping
 import ./loom { Loom, Row }
 import ./patterns
 
 // A new design arrives with this much already woven, so that there's a belt to look at.
 const head_start_rows = 16
 
-pub var loom = with_head_start(patterns.all[0].design)
+pub var loom = with_head_start(keeping.saved else patterns.all[0].design)
 pub live design = @loom.design
 pub live newest_step = @loom.belt.last()?.step
 
@@ -36,6 +37,12 @@ fn replace_loom(take fresh: Loom) {
 }
 
 pub fn start_from(next: Design) {
+  try_out(next)
+  keeping.save(next)
+}
+
+// This doesn't save, so that listening to a friend's design doesn't cost the player their own.
+pub fn try_out(next: Design) {
   if next != @design { @history.record(@design) }
   replace_loom(with_head_start(next))
 }
@@ -60,6 +67,7 @@ pub fn redo() {
 
 // The same belt carries on, unless the change makes it wider or narrower.
 fn put_on_loom(take next: Design) {
+  keeping.save(next)
   if next.cards.size == @design.cards.size {
     @loom.revise(next)
   } else {

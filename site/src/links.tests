@@ -1,0 +1,66 @@
+import test_tabs { css, open_blank_tab, open_tab }
+import ./reading { Listener, twists }
+import ./speaker { Speaker }
+
+with test_tabs, Speaker = Listener {}
+
+const friends_link = "/#c3e4g4a5s1.fb-ff-rr-rr.16.80.roll"
+
+fn first_hole() -> Text { css("#threading-0-0") }
+
+test "a change, a pattern and an Undo each outlast a reload" {
+  tab = open_tab("/")
+  tab.click(first_hole())
+  tab.reload()
+  expect tab.texts(first_hole()) == ["E4"]
+  tab.click("Patterns")
+  tab.click("First Lesson")
+  tab.reload()
+  expect twists(tab).size == 4
+  tab.click("More cards")
+  tab.click("Undo")
+  tab.reload()
+  expect twists(tab).size == 4
+}
+
+test "a shared link gives a friend the same design" {
+  tab = open_tab("/")
+  tab.click("Surprise me")
+  tab.click("Share")
+  expect tab.is_visible("A link to this design has been copied.")
+  link = tab.copied() else ""
+  friend = open_tab("/#{link.cut('#').1 else ""}", browser: "friend")
+  expect friend.texts(css(".panel")) == tab.texts(css(".panel"))
+}
+
+test "listening to a friend's link doesn't replace one's own design" {
+  tab = open_tab("/")
+  tab.click(first_hole())
+  tab.visit(friends_link)
+  tab.click("One row")
+  expect twists(tab) == ["+1"]
+  tab.visit("/")
+  expect twists(tab).size == 14 and tab.texts(first_hole()) == ["E4"]
+}
+
+test "a change to a friend's design is kept, and not lost to the link at a reload" {
+  tab = open_tab(friends_link)
+  tab.click(first_hole())
+  tab.reload()
+  expect twists(tab).size == 1 and tab.texts(first_hole()) == ["E4"]
+}
+
+test "a damaged link says so" {
+  tab = open_tab("/#c3e4g4")
+  expect tab.is_visible("That link's design is damaged, so it wasn't opened.")
+  expect twists(tab).size == 14
+}
+
+test "the page works though its storage is damaged and full" {
+  tab = open_blank_tab()
+  tab.store(:local, "card-woven-chords.design", "\"tangle\"")
+  tab.visit("/")
+  tab.set_storage_full(true)
+  tab.click(first_hole())
+  expect twists(tab).size == 14 and tab.texts(first_hole()) == ["E4"]
+}
