@@ -1,6 +1,7 @@
 import widgets/toasts
 import widgets/tooltips
 import ./belt { Belt }
+import ./commands
 import ./controls { Controls }
 import ./score { Score }
 import ./threading { Threading }
@@ -14,7 +15,7 @@ import ./speaker { Speaker, WebAudio }
 with Speaker = WebAudio {}
 
 view Page() {
-  <main class="dark">
+  <main class="dark" on.keydown={commands.press(event)}>
     <header>
       <hgroup>
         <h1>"Card Woven Chords"</h1>

@@ -11,3 +11,17 @@ test "the whole piece is drawn and described" {
     "The unwinding takes 16 rows, with no clashes. Turning straight back would have 2.",
   ]
 }
+
+test "the page fits a phone, even with the most cards" {
+  set_time_limit(120s)
+  tab = open_tab("/")
+  tab.click("More cards")
+  tab.resize(360, 740)
+  expect not tab.overflows_horizontally(css("html"))
+}
+
+test "the page survives random use" {
+  set_time_limit(240s)
+  tab = open_tab("/")
+  tab.run_random_steps(40)
+}

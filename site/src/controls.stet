@@ -16,10 +16,7 @@ pub view Controls() {
       }
     </button>
     <button on.click={player.weave_one_row()}><Icon name={icons.step_forward}/>"One row"</button>
-    <button
-      disabled={not workshop.loom.is_twisted() or not workshop.loom.unwinding.is_empty()}
-      on.click={player.unwind()}
-    >
+    <button disabled={not workshop.can_unwind} on.click={player.unwind()}>
       <Icon name={icons.rotate_ccw}/>"Unwind now"
     </button>
     <button class="ghost" on.click={workshop.start_new_belt()}>

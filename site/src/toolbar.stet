@@ -1,12 +1,15 @@
 // The buttons that act on the design as a whole.
 import icons { Icon }
 import widgets/menus
+import ./help { Help }
 import ./links
 import ./patterns
 import ./surprise
 import ./workshop
 
 pub view Toolbar() {
+  var shows_help = false
+
   <div class="row" style.--gap="0.375rem">
     <button
       class="ghost icon"
@@ -38,5 +41,7 @@ pub view Toolbar() {
       <Icon name={icons.dices}/>"Surprise me"
     </button>
     <button on.click={links.share()}><Icon name={icons.link}/>"Share"</button>
+    <button class="ghost" on.click={@shows_help = true}>"How it works"</button>
+    if @shows_help { <Help on.close={@shows_help = false}/> }
   </div>
 }

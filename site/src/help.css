@@ -1,0 +1,2 @@
+.help { width: 38rem }
+strong { color: var(--gold) }
