@@ -29,8 +29,11 @@ fn play_aloud(plucks: [Pluck], lead: F64) {
   if @sound is none and window.supports("AudioContext") { @sound = open_sound() }
   opened = @sound else return
   if opened.context.state != :running { wake(opened.context) }
+
+  // A new string takes a moment to work out, so the clock is read only once they're all ready.
+  buffers = plucks.map(pluck => string_of(opened.context, pluck.yarn))
   start = opened.context.current_time + lead
-  for pluck in plucks { ring(opened, pluck, start + pluck.delay) }
+  for at, pluck in plucks { ring(opened, pluck, buffers[at], start + pluck.delay) }
 }
 
 // A phone suspends a page's sound for a call, and doesn't always give it back unasked.
@@ -58,12 +61,12 @@ fn open_sound() -> Sound {
   Sound { context, input }
 }
 
-fn ring(output: Sound, pluck: Pluck, time: F64) {
+fn ring(output: Sound, pluck: Pluck, buffer: AudioBuffer, time: F64) {
   context = output.context
 
   // Strings of the same pitch are tuned a few cents apart, so that they don't cancel each other.
   cents = (pluck.card % 3 - 1) * 3
-  source = AudioBufferSourceNode(context, buffer: string_of(context, pluck.yarn), detune: cents)
+  source = AudioBufferSourceNode(context, buffer: buffer, detune: cents)
   volume = GainNode(context, gain: pluck.loudness)
   panner = StereoPannerNode(context, pan: pluck.pan)
   source.connect(volume)
