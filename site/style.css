@@ -21,8 +21,10 @@ h2 { font-size: 1.375rem }
 
 .panel { border: 1px solid var(--seam); border-radius: 14px; background: var(--panel) }
 
+.bench { display: flex; flex-direction: column; overflow: hidden }
+
 /* The columns are in the ratio of the two drawings' lengths, so that their threads meet. */
-.loom { display: grid; grid-template-columns: minmax(0, 700fr) minmax(0, 520fr); padding: 0.25rem 0.25rem 0 0; border-radius: 14px 14px 0 0; background: radial-gradient(ellipse at 55% 50%, #33271f, #17110e 85%) }
+.loom { display: grid; grid-template-columns: minmax(0, 700fr) minmax(0, 520fr); padding: 0.25rem 0.25rem 0 0; background: radial-gradient(ellipse at 55% 50%, #33271f, #17110e 85%) }
 
 .editors { display: grid; grid-template-columns: repeat(auto-fit, minmax(min(36rem, 100%), 1fr)); gap: 1rem }
 .editor { display: flex; flex-direction: column; gap: 0.875rem; padding: 1rem }

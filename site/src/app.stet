@@ -23,7 +23,7 @@ view Page() {
       </hgroup>
       <Toolbar/>
     </header>
-    <section class="panel" aria-label="The loom">
+    <section class="panel bench" aria-label="The loom">
       <div class="loom" key={workshop.belt_number} style.--stroke="{player.stroke_seconds}s">
         <Belt loom={workshop.loom} on.touch={player.replay(value)}/>
         <Warp loom={workshop.loom}/>

@@ -2,5 +2,13 @@
 .primary { min-width: 7rem }
 .doing { flex: 1 1 16rem; margin: 0 0.5rem; color: var(--muted-foreground) }
 .doing.unwinding { color: var(--gold) }
-input { width: 6.5rem }
-.tempo { min-width: 4.75rem; color: var(--muted-foreground); font-size: 0.8125rem }
+
+.tempo { display: grid; width: 8rem; margin-left: 0.5rem; color: var(--muted-foreground); font-size: 0.75rem; text-align: center }
+.tempo input { width: 100%; height: 1.25rem; min-height: 0 }
+
+/* On a phone the drawings are stacked, so the buttons go above them to stay on the first screen. */
+@media (width < 40rem) {
+  .controls { order: -1; border-top: 0 }
+  .controls > button { flex: 1 1 40% }
+  .doing { order: 1; margin: 0 }
+}

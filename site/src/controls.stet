@@ -1,6 +1,6 @@
 // The buttons that work the loom, and a line that says what it's doing.
 import icons { Icon }
-import ./design { Touch, max_tempo, min_tempo }
+import ./design { Tempo, Touch, max_tempo, min_tempo }
 import ./loom { Loom }
 import ./passage
 import ./player
@@ -25,11 +25,12 @@ pub view Controls() {
     <p class="doing" class.unwinding={not workshop.loom.unwinding.is_empty()}>
       {describe(workshop.loom)}
     </p>
-    <Playing/>
+    <TouchPicker/>
+    <TempoSlider/>
   </div>
 }
 
-view Playing() {
+view TouchPicker() {
   <div class="segmented" role="group" aria-label="Touch">
     for touch in Touch.all {
       <button
@@ -40,18 +41,31 @@ view Playing() {
       </button>
     }
   </div>
+}
 
-  // The tempo changes when the slider is let go, so that a drag is one step for Undo.
-  <input
-    type="range"
-    aria-label="Tempo"
-    min={min_tempo}
-    max={max_tempo}
-    step="5"
-    value={workshop.design.tempo}
-    on.change={workshop.change(design => design.tempo = value)}
-  />
-  <span class="tempo">"{workshop.design.tempo} rows/min"</span>
+// The design changes only when the slider is let go, so that a drag is one step for Undo.
+view TempoSlider() {
+  var dragged_to: Tempo? = none
+  live shown = @dragged_to else workshop.design.tempo
+
+  fn let_go(tempo: Tempo) {
+    @dragged_to = none
+    workshop.change(design => design.tempo = tempo)
+  }
+
+  <div class="tempo">
+    <input
+      type="range"
+      aria-label="Tempo"
+      min={min_tempo}
+      max={max_tempo}
+      step="5"
+      value={@shown}
+      on.input={@dragged_to = if value == workshop.design.tempo { none } else { value }}
+      on.change={let_go(value)}
+    />
+    <span>"{@shown} rows/min"</span>
+  </div>
 }
 
 fn describe(loom: Loom) -> Text {

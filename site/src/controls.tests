@@ -1,4 +1,4 @@
-import test_tabs { css, open_tab }
+import test_tabs { css, open_tab, wait }
 import ./speaker { Speaker }
 import ./reading { Listener, belt_name, newest_row, twists }
 
@@ -36,4 +36,19 @@ test "a new belt starts from nothing, even in the middle of an unwinding" {
   expect belt_name(tab) == "A belt of 0 rows"
   expect tab.texts(css(".warp .tally")) == List.filled(14, "0 − 0 =")
   expect tab.is_visible("Every card's twist is zero.")
+}
+
+test "a drag of the tempo shows as it goes, outlasts a woven row, and is one step for Undo" {
+  set_time_limit(120s)
+  tab = open_tab("/")
+  tab.click("Weave")
+  tab.point_at("Tempo", 60.0, 10.0)
+  tab.pointer_down()
+  tab.point_at("Tempo", 140.0, 10.0)
+  wait(1500ms)
+  expect tab.is_visible("200 rows/min")
+  tab.pointer_up()
+  expect tab.value("Tempo") == "200"
+  tab.click("Undo")
+  expect tab.is_visible("60 rows/min") and tab.is_disabled("Undo")
 }
