@@ -1,0 +1,32 @@
+import test_tabs { css, open_tab }
+import ./reading { Listener }
+import ./speaker { Speaker }
+import ./yarn { Yarn }
+
+// How many times a drawn thread goes from one side of its rope to the other.
+fn crossings(twist: Int) -> Int {
+  sides = strand(0, twist, false).split('L').list().map(point => point.has('-'))
+  var count = 0
+  for at in 1..sides.size {
+    if sides[at] != sides[at - 1] { count += 1 }
+  }
+
+  count
+}
+
+test "a thread winds once round its rope for every four quarter turns" {
+  expect [0, 2, 4, 8, -12].map(crossings) == [0, 1, 2, 4, 6]
+}
+
+test "a turned card is drawn with its sounding thread at the top"
+    with test_tabs, Speaker = Listener {} {
+  tab = open_tab("/#c3e4g4a5s1.f-f-f-f.16.80.roll")
+  tab.click("New belt")
+  tab.click("One row")
+
+  // A quarter turn clockwise brings the left-hand hole to the top.
+  expect (tab.attribute(css(".face"), "style") else "").contains("rotate: 90deg")
+  expect tab.attribute(css(".face circle[cx='-14']"), "fill") == "{Yarn.e4.color}"
+  expect tab.attribute(css(".threads .top"), "stroke") == "{Yarn.e4.color}"
+  expect tab.texts(css(".note")) == ["E4"]
+}
