@@ -48,6 +48,9 @@ pub fn Loom.is_twisted(self) -> Bool { @tallies.any(tally => tally.twist != 0) }
 // The turn that each card makes next.
 pub fn Loom.next_move(self) -> Move {
   claim result.size == @tallies.size
+  claim if @unwinding.is_empty() {
+    every at, card in @design.cards { result[at] == @design.plan[@next_step][card.group] }
+  }
 
   @unwinding.first() else @design.cards.map(card => @design.plan[@next_step][card.group])
 }
@@ -63,6 +66,9 @@ pub fn Loom.weave(edit self) -> Row {
   }
 
   claim @belt.last() == result
+
+  // The plan's steps are taken in order, and it loops.
+  claim if old @unwinding.size == 0 { @next_step == (old @next_step + 1) % @design.plan.size }
 
   // A passage is woven to its end, and its last row leaves every card with no twist.
   claim if old @unwinding.size > 0 { @unwinding == (old @unwinding)[1..] }
