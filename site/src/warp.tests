@@ -30,3 +30,9 @@ test "a turned card is drawn with its sounding thread at the top"
   expect tab.attribute(css(".threads .top"), "stroke") == "{Yarn.e4.color}"
   expect tab.texts(css(".note")) == ["E4"]
 }
+
+test "a rope lies straight once its card has turned back as far as it went forward" with test_tabs {
+  tab = open_tab("/#c3e4g4a5s1.fb-ff-ff-ff.16.80.roll")
+  expect tab.texts(css(".tally")) == ["8 − 8 ="]
+  expect tab.attribute(css(".rope path:first-child"), "d") == strand(0, 0, false)
+}
