@@ -19,7 +19,9 @@ view Page() {
     <header>
       <hgroup>
         <h1>"Card Woven Chords"</h1>
-        <p>"Every thread is a note. Turn the cards, and the belt that they weave is the score."</p>
+        <p>
+          "Every thread is a note, and the belt is the score. Press Weave, then thread your own below."
+        </p>
       </hgroup>
       <Toolbar/>
     </header>

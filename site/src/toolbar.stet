@@ -33,7 +33,9 @@ pub view Toolbar() {
       view label() { "Patterns"<Icon name={icons.chevron_down}/> }
       for pattern in patterns.all {
         <menus.MenuItem aria-label={pattern.name} on.click={workshop.start_from(pattern.design)}>
-          <span>{pattern.name}<br/><small class="muted">{pattern.about}</small></span>
+          <span style.padding-block="0.375rem">
+            {pattern.name}<br/><small class="muted">{pattern.about}</small>
+          </span>
         </menus.MenuItem>
       }
     </menus.Menu>
