@@ -18,6 +18,10 @@ pub fn plucks(row: Row, stroke_seconds: F64) -> List<Pluck> {
   // Each stitch is heard once, as the yarn that it was woven from, and nothing else is.
   claim result.size == row.stitches.size
   claim every card, stitch in row.stitches { result[card].yarn == stitch.yarn }
+  claim every pluck in result { pluck.loudness > 0.0 }
+
+  // A pluck damps the last one on its card. So each has a card of its own, or no chord would ring.
+  claim every card, pluck in result { pluck.card == card }
 
   count = row.stitches.size
   List.filled_by(count, card => Pluck {

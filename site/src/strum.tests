@@ -13,3 +13,9 @@ test "rows are strummed down and up by turns" {
 test "a resting card is quieter, but still heard" {
   expect plucks(row(1), 2.0).map(pluck => pluck.loudness) == [1.0, 1.0, 0.45, 1.0]
 }
+
+test "each card is plucked in its own place, from left to right" {
+  strummed = plucks(row(each(1, 2)), 2.0)
+  expect strummed.map(pluck => pluck.card) == [0, 1, 2, 3]
+  expect strummed.map(pluck => pluck.pan.to_fixed(2)) == ["-0.45", "-0.15", "0.15", "0.45"]
+}
