@@ -26,6 +26,9 @@ pub type Loom {
 }
   claim @tallies.size == @design.cards.size
   claim 0 <= @next_step < @design.plan.size
+  // The belt is the newest rows, in the order they were woven, with none left out.
+  claim @belt.size == min(@rows_woven, rows_kept)
+  claim every at, row in @belt { row.number == @rows_woven - @belt.size + at + 1 }
   claim @unwinding.is_empty() or is_unwinding(@unwinding, twists_of(@tallies))
   // However long the plan is followed, and however it's edited, it can't build up endless twist.
   claim if @unwinding.is_empty() {
@@ -36,6 +39,7 @@ fn twists_of(tallies: [Tally]) -> List<Int> { tallies.map(tally => tally.twist) 
 
 pub fn Loom.new(take design: Design) -> Loom {
   claim every tally in result.tallies { tally.forward == 0 and tally.back == 0 }
+  claim result.design == design and result.belt.is_empty()
 
   tallies = List.filled(design.cards.size, Tally())
   Loom { design, tallies }
@@ -65,7 +69,10 @@ pub fn Loom.weave(edit self) -> Row {
     result.stitches[at].yarn == card.threads[@tallies[at].twist.floor_mod(4)]
   }
 
+  // The new row joins the belt. Earlier rows stay as they were until they're out of sight.
+  claim @rows_woven == old @rows_woven + 1
   claim @belt.last() == result
+  claim @belt == (old @belt + [result])[max(old @belt.size + 1 - rows_kept, 0)..]
 
   // The plan's steps are taken in order, and it loops.
   claim if old @unwinding.size == 0 { @next_step == (old @next_step + 1) % @design.plan.size }
