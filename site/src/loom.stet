@@ -30,6 +30,10 @@ pub type Loom {
   claim @belt.size == min(@rows_woven, rows_kept)
   claim every at, row in @belt { row.number == @rows_woven - @belt.size + at + 1 }
   claim @unwinding.is_empty() or is_unwinding(@unwinding, twists_of(@tallies))
+  // After a passage, the plan starts from its first step.
+  claim @unwinding.is_empty() or @next_step == 0
+  // No pass ever begins with a card at the design's limit or over it.
+  claim if @unwinding.is_empty() and @next_step == 0 { not is_at_limit(@tallies, @design) }
   // However long the plan is followed, and however it's edited, it can't build up endless twist.
   claim if @unwinding.is_empty() {
     every tally in @tallies { tally.twist.abs() < max_twist_limit + @next_step }
@@ -37,9 +41,14 @@ pub type Loom {
 
 fn twists_of(tallies: [Tally]) -> List<Int> { tallies.map(tally => tally.twist) }
 
+spec fn is_at_limit(tallies: [Tally], design: Design) -> Bool {
+  any tally in tallies { (tally.forward - tally.back).abs() >= design.twist_limit }
+}
+
 pub fn Loom.new(take design: Design) -> Loom {
   claim every tally in result.tallies { tally.forward == 0 and tally.back == 0 }
   claim result.design == design and result.belt.is_empty()
+  claim result.next_step == 0 and result.unwinding.is_empty()
 
   tallies = List.filled(design.cards.size, Tally())
   Loom { design, tallies }
@@ -54,6 +63,8 @@ pub fn Loom.next_move(self) -> Move {
   claim result.size == @tallies.size
   claim if @unwinding.is_empty() {
     every at, card in @design.cards { result[at] == @design.plan[@next_step][card.group] }
+  } else {
+    result == @unwinding[0]
   }
 
   @unwinding.first() else @design.cards.map(card => @design.plan[@next_step][card.group])
@@ -76,6 +87,13 @@ pub fn Loom.weave(edit self) -> Row {
 
   // The plan's steps are taken in order, and it loops.
   claim if old @unwinding.size == 0 { @next_step == (old @next_step + 1) % @design.plan.size }
+  claim result.step == if old @unwinding.size == 0 { some(old @next_step) } else { none }
+
+  // An unwinding starts just when a pass ends with some card at the design's limit or over it.
+  claim if old @unwinding.size == 0 {
+    (@unwinding.size > 0)
+      == (old @next_step == @design.plan.size - 1 and is_at_limit(@tallies, @design))
+  }
 
   // A passage is woven to its end, and its last row leaves every card with no twist.
   claim if old @unwinding.size > 0 { @unwinding == (old @unwinding)[1..] }
@@ -114,7 +132,8 @@ fn passage_if_due(design: Design, twists: [Int]) -> List<Move> {
 // Breaks off the plan to unwind, unless that's under way. The plan then starts from its first step.
 pub fn Loom.unwind(edit self) {
   claim is_unwinding(@unwinding, twists_of(@tallies))
-  claim @tallies == old @tallies and @belt == old @belt
+  claim @tallies == old @tallies and @belt == old @belt and @design == old @design
+  claim if old @unwinding.size > 0 { identical(self, old self) }
 
   if not @unwinding.is_empty() { return }
   @unwinding = composer.compose(@design.cards, twists_of(@tallies))
@@ -124,10 +143,17 @@ pub fn Loom.unwind(edit self) {
 // Carries on weaving with a changed design, which has the same number of cards.
 pub fn Loom.revise(edit self, take design: Design) {
   require design.cards.size == @design.cards.size
+  claim @design == design
+  claim @next_step == if old @next_step < design.plan.size { old @next_step } else { 0 }
 
   // No edit takes out any twist, changes what's been woven or calls off an unwinding.
   claim @tallies == old @tallies and @belt == old @belt
   claim if old @unwinding.size > 0 { is_unwinding(@unwinding, twists_of(@tallies)) }
+
+  // An edit starts an unwinding just when it's made between passes, and the new limit is met.
+  claim if old @unwinding.size == 0 {
+    (@unwinding.size > 0) == (@next_step == 0 and is_at_limit(@tallies, design))
+  }
 
   is_rethreaded = design.cards.map(card => card.threads) != @design.cards.map(card => card.threads)
   @design = design
