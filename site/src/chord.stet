@@ -16,7 +16,16 @@ claim every one: Note {
   }
 }
 
+// This goes by the pitches that are heard, and not by the names of the notes.
+pub spec fn is_clash(chord: [Yarn]) -> Bool {
+  any one in chord {
+    any other in chord { (one.pitch() - other.pitch()).floor_mod(12) is 1 | 6 | 11 }
+  }
+}
+
 pub fn clashes(chord: [Yarn]) -> Bool {
+  claim result == is_clash(chord)
+
   chord.any(one => chord.any(other => grate(one.note, other.note)))
 }
 

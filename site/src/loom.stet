@@ -1,8 +1,9 @@
 // The loom follows a design's plan, row by row, and unwinds the cards when they're too twisted.
 import ./card { Stitch, Tally }
+import ./chord
 import ./composer
 import ./design { Design, max_steps, max_twist_limit }
-import ./passage { Move, is_unwinding, tightest }
+import ./passage { Move, clashing_rows, is_unwinding, straight_back, tightest }
 import ./yarn { Yarn }
 
 // Older rows have been wound out of sight, and are forgotten.
@@ -58,6 +59,9 @@ pub fn Loom.twists(self) -> List<Int> { twists_of(@tallies) }
 
 pub fn Loom.is_twisted(self) -> Bool { @tallies.any(tally => tally.twist != 0) }
 
+// How many of the passage's remaining rows will clash.
+pub spec fn Loom.clashes_ahead(self) -> Int { clashing_rows(@unwinding, @design.cards, @twists()) }
+
 // The turn that each card makes next.
 pub fn Loom.next_move(self) -> Move {
   claim result.size == @tallies.size
@@ -101,6 +105,11 @@ pub fn Loom.weave(edit self) -> Row {
     every tally in @tallies { tally.twist == 0 }
   }
 
+  // The clashes that were counted for a passage are the ones that are woven.
+  claim if old @unwinding.size > 0 {
+    old @clashes_ahead() == Int(chord.is_clash(result.yarns())) + @clashes_ahead()
+  }
+
   turns = @next_move()
   tallies = List.filled_by(turns.size, at => @tallies[at].after(turns[at]))
   stitches =
@@ -113,6 +122,8 @@ pub fn Loom.weave(edit self) -> Row {
   @belt.push(row)
 
   if row.unwinds() {
+    prove twists_of(@tallies) == passage.twists_after(turns, old @twists())
+    prove row.yarns() == passage.top_threads(@design.cards, twists_of(@tallies))
     _ = @unwinding.remove(0)
   } else if @next_step + 1 < @design.plan.size {
     @next_step += 1

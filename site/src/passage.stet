@@ -1,6 +1,7 @@
 // An unwinding passage, and the rules that any way of composing one has to meet.
 import ./card { Card, Turn }
 import ./chord
+import ./yarn { Yarn }
 
 // A move has one turn for each card, and weaves one row. A passage is a list of moves.
 pub type Move = List<Turn>
@@ -39,6 +40,11 @@ pub fn tightest(twists: [Int]) -> Int {
 pub fn straight_back(twists: [Int]) -> List<Move> {
   claim is_unwinding(result, twists)
   claim result.size == tightest(twists)
+  claim every row, move in result {
+    every card, twist in twists {
+      move[card].twist == if row < twist.abs() { -twist.clamp(-1, 1) } else { 0 }
+    }
+  }
 
   var passage = List<Move>()
   for row in 0..tightest(twists) {
@@ -56,8 +62,15 @@ fn straight_turn(twist: Int, row: Int) -> Turn {
 
 // How many of a passage's rows clash.
 pub fn count_clashes(passage: [Move], cards: [Card], twists: [Int]) -> Int {
+  proved require cards.size == twists.size
+  proved require every move in passage { move.size == twists.size }
+  claim result == clashing_rows(passage, cards, twists)
+
   var now = twists.list(), count = 0
-  for move in passage {
+  for row, move in passage {
+    invariant count + clashing_rows(passage[row..], cards, now)
+      == clashing_rows(passage, cards, twists)
+
     for card, turn in move { now[card] += turn.twist }
     if chord.clashes(List.filled_by(cards.size, card => cards[card].top_thread(now[card]))) {
       count += 1
@@ -65,4 +78,22 @@ pub fn count_clashes(passage: [Move], cards: [Card], twists: [Int]) -> Int {
   }
 
   count
+}
+
+// `Loom.weave` proves that this counts the very chords that are woven from the passage.
+pub spec fn clashing_rows(passage: [Move], cards: [Card], twists: [Int]) -> Int {
+  require cards.size == twists.size
+  require every move in passage { move.size == twists.size }
+
+  move = passage.first() else return 0
+  turned = twists_after(move, twists)
+  Int(chord.is_clash(top_threads(cards, turned))) + clashing_rows(passage[1..], cards, turned)
+}
+
+pub spec fn twists_after(move: Move, twists: [Int]) -> [Int] {
+  range_list(0, twists.size).map(card => twists[card] + move[card].twist)
+}
+
+pub spec fn top_threads(cards: [Card], twists: [Int]) -> [Yarn] {
+  range_list(0, cards.size).map(card => cards[card].threads[twists[card].floor_mod(4)])
 }
