@@ -48,7 +48,7 @@ spec fn is_at_limit(tallies: [Tally], design: Design) -> Bool {
 
 pub fn Loom.new(take design: Design) -> Loom {
   claim every tally in result.tallies { tally.forward == 0 and tally.back == 0 }
-  claim result.design == design and result.belt.is_empty()
+  claim result.design == old design and result.belt.is_empty()
   claim result.next_step == 0 and result.unwinding.is_empty()
 
   tallies = List.filled(design.cards.size, Tally())
@@ -61,6 +61,11 @@ pub fn Loom.is_twisted(self) -> Bool { @tallies.any(tally => tally.twist != 0) }
 
 // How many of the passage's remaining rows will clash.
 pub spec fn Loom.clashes_ahead(self) -> Int { clashing_rows(@unwinding, @design.cards, @twists()) }
+
+// How many rows would clash if the cards were turned straight back from here.
+pub spec fn Loom.clashes_straight_back(self) -> Int {
+  clashing_rows(straight_back(@twists()), @design.cards, @twists())
+}
 
 // The turn that each card makes next.
 pub fn Loom.next_move(self) -> Move {
@@ -110,6 +115,8 @@ pub fn Loom.weave(edit self) -> Row {
     old @clashes_ahead() == Int(chord.is_clash(result.yarns())) + @clashes_ahead()
   }
 
+  claim if old @unwinding.size == 0 { @clashes_ahead() <= @clashes_straight_back() }
+
   turns = @next_move()
   tallies = List.filled_by(turns.size, at => @tallies[at].after(turns[at]))
   stitches =
@@ -145,6 +152,7 @@ pub fn Loom.unwind(edit self) {
   claim is_unwinding(@unwinding, twists_of(@tallies))
   claim @tallies == old @tallies and @belt == old @belt and @design == old @design
   claim if old @unwinding.size > 0 { identical(self, old self) }
+  claim if old @unwinding.size == 0 { @clashes_ahead() <= @clashes_straight_back() }
 
   if not @unwinding.is_empty() { return }
   @unwinding = composer.compose(@design.cards, twists_of(@tallies))
@@ -154,7 +162,7 @@ pub fn Loom.unwind(edit self) {
 // Carries on weaving with a changed design, which has the same number of cards.
 pub fn Loom.revise(edit self, take design: Design) {
   require design.cards.size == @design.cards.size
-  claim @design == design
+  claim @design == old design
   claim @next_step == if old @next_step < design.plan.size { old @next_step } else { 0 }
 
   // No edit takes out any twist, changes what's been woven or calls off an unwinding.
@@ -164,6 +172,17 @@ pub fn Loom.revise(edit self, take design: Design) {
   // An edit starts an unwinding just when it's made between passes, and the new limit is met.
   claim if old @unwinding.size == 0 {
     (@unwinding.size > 0) == (@next_step == 0 and is_at_limit(@tallies, design))
+  }
+
+  // A passage carries on while its notes stay the same. Any other is composed for the new notes.
+  spec has_same_notes = every at, card in old @design.cards {
+    (old design).cards[at].threads == card.threads
+  }
+
+  claim if old @unwinding.size > 0 and has_same_notes {
+    @unwinding == old @unwinding
+  } else {
+    @clashes_ahead() <= @clashes_straight_back()
   }
 
   is_rethreaded = design.cards.map(card => card.threads) != @design.cards.map(card => card.threads)

@@ -84,6 +84,7 @@ pub fn count_clashes(passage: [Move], cards: [Card], twists: [Int]) -> Int {
 pub spec fn clashing_rows(passage: [Move], cards: [Card], twists: [Int]) -> Int {
   require cards.size == twists.size
   require every move in passage { move.size == twists.size }
+  claim result >= 0
 
   move = passage.first() else return 0
   turned = twists_after(move, twists)
