@@ -10,7 +10,7 @@ pub fn compose(cards: [Card], twists: [Int]) -> List<Move> {
   require cards.size == twists.size
   claim is_unwinding(result, twists)
   claim count_clashes(result, cards, twists) <= count_clashes(straight_back(twists), cards, twists)
-  claim result.size <= tightest(twists) + spare_rows
+  claim result.size <= tightest(twists) + 8
 
   plain = straight_back(twists)
   max_rows = plain.size + spare_rows
