@@ -1,0 +1,48 @@
+// sound.py loads this ahead of the page. It presses the page's buttons, and sends back the sound
+// that they made and the colors that they wove. All of Web Audio is real, except that it renders
+// into a buffer, on a clock that's set here. So a slow machine records the same sound.
+{
+  const script = fetch("/script").then((reply) => reply.json())
+  const drawn = () => new Promise((resolve) => setTimeout(resolve, 20))
+  const all = (selector) => [...document.querySelectorAll(selector)]
+
+  const press = (name) => {
+    const button = document.querySelector(`[aria-label="${name}"]`)?.closest("button")
+      ?? all("button").find((button) => button.textContent.trim() === name)
+    if (!button) throw new Error(`there's no button called ${name}`)
+    button.click()
+  }
+
+  const record = async ({ presses, gap, rate }) => {
+    let context, now = 0
+    window.AudioContext = class extends OfflineAudioContext {
+      constructor() {
+        super(1, Math.round((presses.length + 1) * gap * rate), rate)
+        context = this
+      }
+      get currentTime() { return now }
+      get state() { return "running" }
+    }
+
+    while (!document.querySelector(".belt")) await drawn()
+    await drawn()
+    const colors = []
+    for (const name of presses) {
+      if (name) press(name)
+      await drawn()
+      colors.push(all(".belt .newest .stitches path").map((path) => path.getAttribute("fill")))
+      now += gap
+    }
+
+    if (!context) throw new Error("the page made no sound")
+    const rendered = await context.startRendering()
+    const basket = all(".basket button")
+      .map((yarn) => [yarn.style.backgroundColor, yarn.textContent])
+    return { colors, basket, samples: [...rendered.getChannelData(0)] }
+  }
+
+  script
+    .then(record)
+    .catch((error) => ({ error: String(error) }))
+    .then((recording) => fetch("/recording", { method: "POST", body: JSON.stringify(recording) }))
+}

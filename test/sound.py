@@ -1,0 +1,193 @@
+#!/usr/bin/env python3
+"""Listens to the built page in Chromium, and compares the pitches heard with the colors woven.
+
+A page test's Speaker is a fake, so only this hears what speaker.stet really plays.
+"""
+import cmath
+import http.server
+import json
+import math
+import os
+import queue
+import shutil
+import signal
+import subprocess
+import sys
+import tempfile
+import threading
+from pathlib import Path
+
+SITE = Path(os.environ["SITE"])
+RATE = 44100
+
+# The page plays a row this many seconds after it's asked to.
+LEAD = 0.08
+
+# These are from a tuning table, and not from the page.
+MIDDLE_OCTAVE = dict(C=261.63, D=293.66, E=329.63, F=349.23, G=392.00, A=440.00, B=493.88)
+HERTZ = {
+    f"{letter}{octave}": hertz * 2 ** (octave - 4)
+    for octave in (3, 4, 5)
+    for letter, hertz in MIDDLE_OCTAVE.items()
+}
+
+# A resting card's soft pluck is stronger than this, and the echo of a damped string is weaker.
+RINGING = 0.004
+
+# These have all 21 yarns among them.
+SIX_CARDS = "c3d3e3f3s1-a3b3g3a3z1-d4e4f4g4s1-b4c4a4d4z2-f5g5c5b5s2-d5c5a5e5z3"
+
+
+class Site(http.server.SimpleHTTPRequestHandler):
+    """Serves the built page with recorder.js added, and takes the recording."""
+
+    def __init__(self, *args):
+        super().__init__(*args, directory=SITE)
+
+    def do_GET(self):
+        if self.path == "/":
+            page = (SITE / "index.html").read_text()
+            page = page.replace("<title>", '<script src="/recorder"></script><title>')
+            self.reply("text/html", page)
+        elif self.path == "/recorder":
+            self.reply("text/javascript", Path(__file__).with_name("recorder.js").read_text())
+        elif self.path == "/script":
+            self.reply("application/json", json.dumps(self.server.script))
+        else:
+            super().do_GET()
+
+    def do_POST(self):
+        recording = json.loads(self.rfile.read(int(self.headers["Content-Length"])))
+        self.reply("text/plain", "")
+        self.server.recordings.put(recording)
+
+    def reply(self, content_type, text):
+        self.send_response(200)
+        self.send_header("Content-Type", content_type)
+        self.end_headers()
+        self.wfile.write(text.encode())
+
+    def log_message(self, *_):
+        pass
+
+
+def start_chromium(address, profile):
+    names = [os.environ.get("CHROME"), os.environ.get("CHROME_PATH"), "chromium", "google-chrome"]
+    program = next((name for name in names if name and shutil.which(name)), None)
+    if not program:
+        sys.exit("Chromium isn't on the PATH.")
+    flags = ["--headless", "--disable-background-networking", f"--user-data-dir={profile}"]
+    if os.environ.get("STET_NO_BROWSER_SANDBOX") == "1":
+        flags.append("--no-sandbox")
+    return subprocess.Popen(
+        [program, *flags, address],
+        env={**os.environ, "TMPDIR": profile},
+        stdout=subprocess.DEVNULL,
+        stderr=subprocess.DEVNULL,
+        start_new_session=True,
+    )
+
+
+def record(design, script):
+    with (
+        http.server.ThreadingHTTPServer(("127.0.0.1", 0), Site) as server,
+        tempfile.TemporaryDirectory(ignore_cleanup_errors=True) as profile,
+    ):
+        server.script, server.recordings = script, queue.Queue()
+        threading.Thread(target=server.serve_forever, daemon=True).start()
+        chromium = start_chromium(f"http://127.0.0.1:{server.server_port}/#{design}", profile)
+        try:
+            return server.recordings.get(timeout=120)
+        except queue.Empty:
+            return {"error": "Chromium sent no recording."}
+        finally:
+            os.killpg(chromium.pid, signal.SIGKILL)
+            chromium.wait()
+            server.shutdown()
+
+
+class Recording:
+    """What the page wove and played for presses `gap` seconds apart. None presses nothing."""
+
+    def __init__(self, design, presses, gap):
+        recorded = record(design, dict(presses=presses, gap=gap, rate=RATE))
+        if "error" in recorded:
+            sys.exit(recorded["error"])
+        self.samples = recorded["samples"]
+
+        # The belt's newest row after each press, named by the basket's yarns of the same colors.
+        basket = dict(recorded["basket"])
+        self.rows = [
+            [basket[f"rgb{tuple(bytes.fromhex(color[1:]))}"] for color in row]
+            for row in recorded["colors"]
+        ]
+
+    def levels(self, start, seconds):
+        """How strong each yarn's pitch is in this stretch of the sound."""
+        # Every fourth sample is plenty for these pitches. The ends are faded to keep them apart.
+        wave = self.samples[round(start * RATE) : round((start + seconds) * RATE) : 4]
+        faded = [sample * math.sin(math.pi * at / len(wave)) ** 2 for at, sample in enumerate(wave)]
+
+        def level(hertz):
+            turn = 2j * math.pi * hertz * 4 / RATE
+            return abs(sum(x * cmath.exp(turn * at) for at, x in enumerate(faded))) * 4 / len(wave)
+
+        return {yarn: level(hertz) for yarn, hertz in HERTZ.items()}
+
+
+def is_overtone(yarn, of):
+    ratio = HERTZ[yarn] / HERTZ[of]
+    return ratio > 1.5 and abs(ratio / round(ratio) - 1) < 0.02
+
+
+def expect(is_true, complaint):
+    if not is_true:
+        sys.exit(complaint)
+
+
+def each_yarn_in_the_basket_sounds_its_own_pitch():
+    gap = 0.6
+    recording = Recording("", [f"Yarn {yarn}" for yarn in HERTZ], gap)
+    for at, yarn in enumerate(HERTZ):
+        levels = recording.levels(at * gap + 0.1, 0.4)
+        loudest = max(levels, key=levels.get)
+        expect(loudest == yarn and levels[yarn] > RINGING, f"{yarn} was tried, but didn't ring.")
+
+
+def each_row_rings_as_the_chord_of_its_colors():
+    # This has a pass of the plan, its unwinding with a rethreading on the way, and another pass.
+    # A yarn sounds as it's threaded, and no row damps that, so it's given time to die away.
+    rethreading = ["Card 1, hole 1: C3", None, None]
+    presses = ["New belt"] + ["One row"] * 6 + rethreading + ["One row"] * 7
+    gap = 0.8
+    recording = Recording(f"{SIX_CARDS}.ffff-ffff-frfr-rrrr.4.200.strum", presses, gap)
+    for at, woven in enumerate(recording.rows):
+        if presses[at] != "One row":
+            continue
+        levels = recording.levels(at * gap + LEAD + 0.2, 0.4)
+        heard = {yarn for yarn, level in levels.items() if level > RINGING}
+        overtones = {yarn for yarn in HERTZ if any(is_overtone(yarn, of) for of in woven)}
+        expect(
+            len(woven) == 6 and set(woven) <= heard <= set(woven) | overtones,
+            f"Press {at} wove {woven}, but {sorted(heard)} rang.",
+        )
+
+
+def each_card_sounds_its_own_color_as_the_hand_reaches_it():
+    gap = 2.0
+    slot = gap / 6
+
+    # A pluck is told by which pitch rises, so no card rests here. That would repeat its pitch.
+    recording = Recording(f"{SIX_CARDS}.f-f-b-r.24.30.harp", ["New belt"] + ["One row"] * 4, gap)
+    for row in range(1, 5):
+        for place, card in enumerate(range(6) if row % 2 == 1 else reversed(range(6))):
+            time = row * gap + LEAD + place * slot
+            before, after = recording.levels(time - slot, slot), recording.levels(time, slot)
+            plucked = max(HERTZ, key=lambda yarn: after[yarn] - before[yarn])
+            woven = recording.rows[row][card]
+            expect(plucked == woven, f"Row {row}, card {card + 1} wove {woven}, played {plucked}.")
+
+
+each_yarn_in_the_basket_sounds_its_own_pitch()
+each_row_rings_as_the_chord_of_its_colors()
+each_card_sounds_its_own_color_as_the_hand_reaches_it()
