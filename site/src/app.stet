@@ -3,6 +3,8 @@ import widgets/tooltips
 import ./belt { Belt }
 import ./commands
 import ./controls { Controls }
+import ./loom { Loom }
+import ./piece { Piece }
 import ./score { Score }
 import ./threading { Threading }
 import ./planning { Planning }
@@ -13,6 +15,12 @@ import ./player
 import ./speaker { Speaker, WebAudio }
 
 with Speaker = WebAudio {}
+
+// Every row is strummed as it's woven, apart from a new belt's head start and the score's preview.
+claim never uses Loom.weave except [player.weave_aloud, workshop.with_head_start, Piece.new]
+
+// Apart from a yarn that's tried out, nothing but a row's strum is sent to the speaker.
+claim never uses Speaker.play except [player.sound, player.try_out]
 
 view Page() {
   <main class="dark" on.keydown={commands.press(event)}>

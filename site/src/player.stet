@@ -25,7 +25,7 @@ task keep_time {
 
     // After a long stall, it carries on from here and doesn't rush to catch up.
     if now - due > lead { due = now }
-    sound(workshop.weave(), lead - (Clock.monotonic() - due))
+    weave_aloud(due)
     due = due + @beat
     await sleep(due - Clock.monotonic())
   }
@@ -35,7 +35,7 @@ pub fn play_or_pause() { @is_playing = not @is_playing }
 
 pub fn weave_one_row() {
   @is_playing = false
-  sound(workshop.weave(), lead)
+  weave_aloud(Clock.monotonic())
 }
 
 pub fn unwind() {
@@ -49,6 +49,20 @@ pub fn try_out(yarn: Yarn) {
   Speaker.play([strum.Pluck { card: in_hand, yarn, loudness: 2.0 }], 0.0)
 }
 
+fn weave_aloud(due: MonotonicTime) {
+  claim workshop.weave.calls.size == 1
+  claim after workshop.weave() returned woven { sound(row: woven) called }
+
+  sound(workshop.weave(), lead - (Clock.monotonic() - due))
+}
+
 fn sound(row: Row, after: Duration) {
+  claim Speaker.play.calls.size == 1
+  claim before Speaker.play(plucks, _) {
+    plucks.size == row.stitches.size and every card, pluck in plucks {
+      pluck.card == card and pluck.yarn == row.stitches[card].yarn
+    }
+  }
+
   Speaker.play(strum.plucks(row, @stroke_seconds), max(after, 0s).float_seconds())
 }
