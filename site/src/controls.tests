@@ -38,6 +38,27 @@ test "a new belt starts from nothing, even in the middle of an unwinding" {
   expect tab.is_visible("Every card's twist is zero.")
 }
 
+test "no edit that keeps the cards, nor its Undo or Redo, takes out twist or ends an unwinding" {
+  set_time_limit(120s)
+  tab = open_tab("/#c3e4g4a5s1-d3e4g4a4z2.fff-bbf-rrr-rrr.24.80.roll")
+  tab.click("Unwind now")
+  tab.click("Pause")
+  (counts, woven) = (tab.texts(css(".warp .tally")), newest_row(tab))
+  tab.type("Tempo", "120")
+  tab.type("Twist limit", "20")
+  for target in ["Harp", "More steps", css("#plan-0-0"), "Fewer steps"] { tab.click(target) }
+  for row in [0, 4, 5] { tab.click(css("#threading-{row}-0")) }
+  for (button, tempo) in [("Undo", "80"), ("Redo", "120")] {
+    for _ in 0..9 { tab.click(button) }
+    expect tab.value("Tempo") == tempo
+  }
+
+  expect tab.texts(css(".warp .tally")) == counts
+  expect belt_name(tab) == "A belt of 17 rows" and newest_row(tab) == woven
+  for _ in 0..15 { tab.click("One row") }
+  expect twists(tab) == ["0", "0"]
+}
+
 test "a drag of the tempo shows as it goes, outlasts a woven row, and is one step for Undo" {
   set_time_limit(120s)
   tab = open_tab("/")

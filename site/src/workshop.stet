@@ -66,9 +66,17 @@ pub fn redo() {
   if @history.redo(edit later) { put_on_loom(later) }
 }
 
-// The same belt carries on, unless the change makes it wider or narrower.
 fn put_on_loom(take next: Design) {
   keeping.save(next)
+  carry_on_with(next)
+}
+
+// The same belt carries on, unless the change makes it wider or narrower.
+fn carry_on_with(take next: Design) {
+  claim if old next.cards.size == old @loom.design.cards.size {
+    @loom.tallies == old @loom.tallies and @loom.belt == old @loom.belt
+  }
+
   if next.cards.size == @design.cards.size {
     @loom.revise(next)
   } else {
