@@ -82,6 +82,7 @@ pub fn Loom.next_move(self) -> Move {
 // Turns the cards, and weaves a row from the threads that come to the top.
 pub fn Loom.weave(edit self) -> Row {
   spec move = old @next_move()
+  claim terminates
   claim identical(@design, old @design)
   claim every at, tally in old @tallies { @tallies[at] == tally.after(move[at]) }
   claim result.stitches.size == @design.cards.size
