@@ -23,6 +23,16 @@ test "a yarn is heard as it's threaded, and woven from the next row on" {
   expect newest_row(tab)[2] == :d3 and Speaker.play.calls[3].args.plucks[2].yarn == :d3
 }
 
+test "each hole has the color of its yarn in the basket" {
+  set_time_limit(120s)
+  tab = open_tab("/#c3e4g4a5s1.f-f-f-f.16.80.roll")
+  for hole, label in ["C3", "E4", "G4", "A5"] {
+    style = tab.attribute("Yarn {label}", "style") else ""
+    expect style.contains("background-color")
+    expect tab.attribute(css("#threading-{hole}-0 .yarn"), "style") == style
+  }
+}
+
 test "changes are mirrored until that's switched off" {
   tab = open_tab("/")
   for row in [0, slant_row, group_row] { tab.click(cell(row, 2)) }

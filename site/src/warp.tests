@@ -36,3 +36,20 @@ test "a rope lies straight once its card has turned back as far as it went forwa
   expect tab.texts(css(".tally")) == ["8 − 8 ="]
   expect tab.attribute(css(".rope path:first-child"), "d") == strand(0, 0, false)
 }
+
+test "each card is drawn from its own twist, whichever way it has turned"
+    with test_tabs, Speaker = Listener {} {
+  set_time_limit(120s)
+  tab = open_tab("/#c3d3e3f3s1-c4d4e4f4s2-c5d5e5f5s3.f-b-r-r.24.80.roll")
+  tab.click("One row")
+  expect tab.texts(css(".note")) == ["D3", "F4", "C5"]
+  expect tab.name_of(css(".warp")) == "The cards' twists are +17, −17, 0"
+  for at, (twist, top, x) in [(17, Yarn.d3, 118), (-17, Yarn.f4, 158), (0, Yarn.c5, 118)] {
+    // After the heading and the shuttle come the three cards' threads, and then their faces.
+    (lane, face) = (".warp > :nth-child({at + 3})", ".warp > :nth-child({at + 6}) .face")
+    expect (tab.attribute(css(face), "style") else "").contains("rotate: {twist * 90}deg")
+    expect tab.attribute(css("{lane} .top"), "stroke") == "{top.color}"
+    expect (tab.attribute(css("{lane} .top"), "d") else "").contains("L{x} -14L")
+    expect tab.attribute(css("{lane} .rope path:first-child"), "d") == strand(0, twist, false)
+  }
+}

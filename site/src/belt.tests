@@ -1,0 +1,20 @@
+import test_tabs { css, open_tab }
+import ./reading { Listener, yarns_in }
+import ./speaker { Speaker }
+import ./yarn { Yarn }
+
+with test_tabs, Speaker = Listener {}
+
+test "a long belt shows its last forty rows in order, each in the color it was woven with" {
+  set_time_limit(120s)
+  tab = open_tab("/#c3g4a4a5s1.fb-ff-ff-ff.16.80.roll")
+  tab.click(css("#threading-0-0"))
+  for _ in 16..44 { tab.click("One row") }
+  expect tab.count(css(".belt .woven")) == 40
+  for number in 5..=44 {
+    row = ".belt .woven:nth-last-child({45 - number})"
+    first_hole = if number <= 16 { Yarn.c3 } else { Yarn.e4 }
+    expect yarns_in(tab, row) == [if number % 2 == 0 { first_hole } else { Yarn.g4 }]
+    expect tab.attribute(css(row), "transform") == "translate({number * 26} 0)"
+  }
+}
