@@ -23,6 +23,17 @@ test "a change, a pattern and an Undo each outlast a reload" {
   expect twists(tab).size == 4
 }
 
+test "two tabs keep their own looms, and a reload finds the last change, with no history" {
+  (one, other) = (open_tab("/"), open_tab("/"))
+  other.click("Fewer cards")
+  one.click("More cards")
+  other.click("One row")
+  expect twists(one).size == 16 and twists(other).size == 12
+  expect other.is_enabled("Undo")
+  other.reload()
+  expect twists(other).size == 16 and other.is_disabled("Undo")
+}
+
 test "a shared link gives a friend the same design" {
   tab = open_tab("/")
   tab.click("Surprise me")
