@@ -16,8 +16,6 @@ pub fn Piece.new(design: Design) -> Piece {
 
   // Every pass adds the same twist, so either the first adds none, or the limit is reached.
   loop {
-    invariant loom.design == design and loom.next_step == 0 and loom.unwinding.is_empty()
-
     for step in 0..design.plan.size {
       invariant loom.design == design and loom.next_step == step % design.plan.size
       invariant step == design.plan.size or loom.unwinding.is_empty()
