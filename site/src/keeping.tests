@@ -1,0 +1,51 @@
+import test_tabs { BrowserTab, css, open_tab }
+import ./reading { Listener }
+import ./speaker { Speaker }
+
+with test_tabs, Speaker = Listener {}
+
+const friends_link = "/#c3e4g4a5s1.fb-ff-rr-rr.16.80.roll"
+
+// The design that the page shows, as it's written in a link.
+fn shown(tab: BrowserTab) -> Text {
+  tab.click("Share")
+  (tab.copied() else "").cut('#').1 else panic("no link was copied")
+}
+
+// All the designs that a player can get back tomorrow, in the order that Undo finds them.
+fn recoverable() -> List<Text> {
+  tab = open_tab("/")
+  var found: List<Text> = [shown(tab)]
+  while tab.is_enabled("Undo") {
+    tab.click("Undo")
+    found.push(shown(tab))
+  }
+
+  found
+}
+
+test "changing the touch of a friend's design doesn't lose one's own" {
+  tab = open_tab("/")
+  tab.click(css("#threading-0-0"))
+  own = shown(tab)
+  tab.close()
+  open_tab(friends_link).click("Harp")
+  expect recoverable().has(own)
+}
+
+test "a change in a tab that was left open doesn't lose another tab's work" {
+  (stale, busy) = (open_tab("/"), open_tab("/"))
+  busy.click(css("#threading-0-0"))
+  work = shown(busy)
+  busy.close()
+  stale.click("Harp")
+  expect recoverable().has(work)
+}
+
+test "listening to a surprise doesn't lose one's own design" {
+  tab = open_tab("/")
+  tab.click(css("#threading-0-0"))
+  own = shown(tab)
+  tab.click("Surprise me")
+  expect recoverable().has(own)
+}
