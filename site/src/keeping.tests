@@ -49,3 +49,29 @@ test "listening to a surprise doesn't lose one's own design" {
   tab.click("Surprise me")
   expect recoverable().has(own)
 }
+
+type Act = turn | narrow | surprise | open_link | undo | redo | reload
+type Session = List<(Bool, Act)> where it.size <= 10
+
+test "whatever is done in two tabs, each design that was made can be got back" (session: Session) {
+  set_time_limit(240s)
+  tabs = [open_tab(friends_link), open_tab("/#d3e4g4a4z2-a3a3a3a3s1-c3c3c3c3s1.f-r-r-r.2.80.roll")]
+  var made = List<Text>()
+  for (is_second, act) in session {
+    tab = tabs[Int(is_second)]
+    match act {
+      :turn => tab.click(css("#plan-0-0"))
+      :narrow => if tab.is_enabled("Fewer cards") { tab.click("Fewer cards") }
+      :surprise => tab.click("Surprise me")
+      :open_link => tab.visit(friends_link)
+      :undo => tab.press("ctrl+z")
+      :redo => tab.press("ctrl+shift+z")
+      :reload => tab.reload()
+    }
+
+    if act is :turn | :surprise { made.push(shown(tab)) }
+  }
+
+  found = recoverable()
+  expect made.filter(design => not found.has(design)) == []
+}
