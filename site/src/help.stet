@@ -30,6 +30,10 @@ pub view Help(on.close) {
         "The page looks for the unwinding with the fewest, "
         "and will hold a card back or turn it aside to avoid one."
       </p>
+      <p>
+        <strong>"Your designs. "</strong>
+        "This browser keeps them, and Undo goes back to earlier ones, even on another day."
+      </p>
       <shortcuts.Sheet commands={commands.all}/>
       <button class="primary" on.click={on.close()}>"Back to the loom"</button>
     </div>

@@ -1,4 +1,5 @@
-import test_tabs { BrowserTab, css, open_tab }
+import random
+import test_tabs { BrowserTab, css, open_blank_tab, open_tab }
 import ./reading { Listener }
 import ./speaker { Speaker }
 
@@ -51,14 +52,13 @@ test "listening to a surprise doesn't lose one's own design" {
 }
 
 type Act = turn | narrow | surprise | open_link | undo | redo | reload
-type Session = List<(Bool, Act)> where it.size <= 10
 
-test "whatever is done in two tabs, each design that was made can be got back" (session: Session) {
+test "whatever is done in two tabs, each design that was made can be got back" {
   set_time_limit(240s)
   tabs = [open_tab(friends_link), open_tab("/#d3e4g4a4z2-a3a3a3a3s1-c3c3c3c3s1.f-r-r-r.2.80.roll")]
-  var made = List<Text>()
-  for (is_second, act) in session {
-    tab = tabs[Int(is_second)]
+  var rng = random.new(each(0..6)), made = List<Text>()
+  for _ in 0..20 {
+    (tab, act) = (tabs[rng.below(2)], Act.all[rng.below(Act.all.size)])
     match act {
       :turn => tab.click(css("#plan-0-0"))
       :narrow => if tab.is_enabled("Fewer cards") { tab.click("Fewer cards") }
@@ -74,4 +74,25 @@ test "whatever is done in two tabs, each design that was made can be got back" (
 
   found = recoverable()
   expect made.filter(design => not found.has(design)) == []
+}
+
+test "a design from before there was a list is kept, whether or not there's room for the next" {
+  is_full = each(false, true)
+  own: Text = "d3d3d3d3s1.fb-ff-rr-rr.16.80.roll"
+  tab = open_blank_tab()
+  tab.store(:local, "card-woven-chords.design", "\"{own}\"")
+  tab.visit(friends_link)
+  tab.set_storage_full(is_full)
+  tab.click("Harp")
+  expect tab.is_visible("Your changes couldn't be saved on this device.") == is_full
+  expect tab.address() == if is_full { friends_link } else { "/" }
+  expect recoverable() == if is_full { [own].list() } else { [shown(tab), own].list() }
+}
+
+test "a thousand different designs are kept, and the one that's dropped was saved longest ago" {
+  var texts = List.filled_by(999, number => "{number}")
+  for text in ["999", "0"] { remember(edit texts, text) }
+  expect texts == List.filled_by(999, number => "{number + 1}") + ["0"]
+  remember(edit texts, "new")
+  expect texts == List.filled_by(998, number => "{number + 2}") + ["0", "new"]
 }

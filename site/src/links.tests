@@ -23,7 +23,7 @@ test "a change, a pattern and an Undo each outlast a reload" {
   expect twists(tab).size == 4
 }
 
-test "two tabs keep their own looms, and a reload finds the last change, with no history" {
+test "two tabs keep their own looms, and a reload finds the last change, and Undo the one before" {
   (one, other) = (open_tab("/"), open_tab("/"))
   other.click("Fewer cards")
   one.click("More cards")
@@ -31,7 +31,9 @@ test "two tabs keep their own looms, and a reload finds the last change, with no
   expect twists(one).size == 16 and twists(other).size == 12
   expect other.is_enabled("Undo")
   other.reload()
-  expect twists(other).size == 16 and other.is_disabled("Undo")
+  expect twists(other).size == 16
+  other.click("Undo")
+  expect twists(other).size == 12 and other.is_disabled("Undo")
 }
 
 test "a shared link gives a friend the same design" {

@@ -13,12 +13,18 @@ pub live design = @loom.design
 pub live newest_step = @loom.belt.last()?.step
 pub live can_unwind = @loom.is_twisted() and @loom.unwinding.is_empty()
 
-var history = History<Design>.new()
+var history = saved_history()
 pub live can_undo = @history.can_undo()
 pub live can_redo = @history.can_redo()
 
 // Goes up whenever the belt is replaced.
 pub var belt_number = 1
+
+fn saved_history() -> History<Design> {
+  var steps = History<Design>.new()
+  for earlier in keeping.earlier() { steps.record(earlier) }
+  steps
+}
 
 fn with_head_start(design: Design) -> Loom {
   var fresh = Loom(design)
