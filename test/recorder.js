@@ -15,23 +15,36 @@
 
   const record = async ({ presses, gap, rate }) => {
     let context, now = 0
+
+    // A phone call suspends the sound, and stops its clock. Requests to resume wait for its end.
+    let state = "running", call = Promise.resolve(), hangUp
+    const happenings = {
+      "A call starts": () => {
+        state = "suspended"
+        call = new Promise((resolve) => hangUp = resolve)
+      },
+      "The call ends": () => hangUp(),
+    }
+
     window.AudioContext = class extends OfflineAudioContext {
       constructor() {
         super(1, Math.round((presses.length + 1) * gap * rate), rate)
         context = this
       }
       get currentTime() { return now }
-      get state() { return "running" }
+      get state() { return state }
+      resume() { return call.then(() => { state = "running" }) }
     }
 
     while (!document.querySelector(".belt")) await drawn()
     await drawn()
     const colors = []
     for (const name of presses) {
-      if (name) press(name)
+      if (name in happenings) happenings[name]()
+      else if (name) press(name)
       await drawn()
       colors.push(all(".belt .newest .stitches path").map((path) => path.getAttribute("fill")))
-      now += gap
+      if (state === "running") now += gap
     }
 
     if (!context) throw new Error("the page made no sound")

@@ -145,6 +145,15 @@ def expect(is_true, complaint):
         sys.exit(complaint)
 
 
+def expect_chord(recording, woven, start):
+    heard = {yarn for yarn, level in recording.levels(start, 0.4).items() if level > RINGING}
+    overtones = {yarn for yarn in HERTZ if any(is_overtone(yarn, of) for of in woven)}
+    expect(
+        len(woven) == 6 and set(woven) <= heard <= set(woven) | overtones,
+        f"At {start:.1f} s the row was {woven}, but {sorted(heard)} rang.",
+    )
+
+
 def each_yarn_in_the_basket_sounds_its_own_pitch():
     gap = 0.6
     recording = Recording("", [f"Yarn {yarn}" for yarn in HERTZ], gap)
@@ -162,15 +171,8 @@ def each_row_rings_as_the_chord_of_its_colors():
     gap = 0.8
     recording = Recording(f"{SIX_CARDS}.ffff-ffff-frfr-rrrr.4.200.strum", presses, gap)
     for at, woven in enumerate(recording.rows):
-        if presses[at] != "One row":
-            continue
-        levels = recording.levels(at * gap + LEAD + 0.2, 0.4)
-        heard = {yarn for yarn, level in levels.items() if level > RINGING}
-        overtones = {yarn for yarn in HERTZ if any(is_overtone(yarn, of) for of in woven)}
-        expect(
-            len(woven) == 6 and set(woven) <= heard <= set(woven) | overtones,
-            f"Press {at} wove {woven}, but {sorted(heard)} rang.",
-        )
+        if presses[at] == "One row":
+            expect_chord(recording, woven, at * gap + LEAD + 0.2)
 
 
 def each_card_sounds_its_own_color_as_the_hand_reaches_it():
@@ -188,6 +190,14 @@ def each_card_sounds_its_own_color_as_the_hand_reaches_it():
             expect(plucked == woven, f"Row {row}, card {card + 1} wove {woven}, played {plucked}.")
 
 
+def after_a_call_only_the_newest_row_rings():
+    gap = 3.0
+    presses = ["One row", "A call starts"] + ["One row"] * 12 + ["The call ends"]
+    recording = Recording(f"{SIX_CARDS}.f-f-f-f.24.200.strum", presses, gap)
+    expect_chord(recording, recording.rows[-1], gap + LEAD)
+
+
 each_yarn_in_the_basket_sounds_its_own_pitch()
 each_row_rings_as_the_chord_of_its_colors()
 each_card_sounds_its_own_color_as_the_hand_reaches_it()
+after_a_call_only_the_newest_row_rings()
