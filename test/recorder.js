@@ -51,7 +51,7 @@
     const rendered = await context.startRendering()
     const basket = all(".basket button")
       .map((yarn) => [yarn.style.backgroundColor, yarn.textContent])
-    return { colors, basket, samples: [...rendered.getChannelData(0)] }
+    return { colors, basket, samples: [...rendered.getChannelData(0).slice(0, (now + gap) * rate)] }
   }
 
   script

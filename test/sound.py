@@ -190,6 +190,17 @@ def each_card_sounds_its_own_color_as_the_hand_reaches_it():
             expect(plucked == woven, f"Row {row}, card {card + 1} wove {woven}, played {plucked}.")
 
 
+def calls_leave_no_trace_in_the_sound():
+    # These rows repeat after four, so each call ends on the next row of the undisturbed recording.
+    design = f"{SIX_CARDS}.f-b-r-r.24.60.harp"
+    calls = [["One row"], ["Yarn B3"] + ["One row"] * 5, ["Yarn F5", "One row"], ["One row"] * 9]
+    presses = [press for call in calls for press in ["A call starts", *call, "The call ends"]]
+    interrupted = Recording(design, ["New belt"] + presses, 1.0).samples
+    undisturbed = Recording(design, ["New belt"] + ["One row"] * len(calls), 1.0).samples
+    difference = max(abs(a - b) for a, b in zip(interrupted, undisturbed, strict=True))
+    expect(difference < 0.001, f"Calls changed the sound, by as much as {difference:.3f}.")
+
+
 def after_a_call_only_the_newest_row_rings():
     gap = 3.0
     presses = ["One row", "A call starts"] + ["One row"] * 12 + ["The call ends"]
@@ -200,4 +211,5 @@ def after_a_call_only_the_newest_row_rings():
 each_yarn_in_the_basket_sounds_its_own_pitch()
 each_row_rings_as_the_chord_of_its_colors()
 each_card_sounds_its_own_color_as_the_hand_reaches_it()
+calls_leave_no_trace_in_the_sound()
 after_a_call_only_the_newest_row_rings()
