@@ -191,14 +191,13 @@ def each_card_sounds_its_own_color_as_the_hand_reaches_it():
 
 
 def calls_leave_no_trace_in_the_sound():
-    # These rows repeat after four, so each call ends on the next row of the undisturbed recording.
-    design = f"{SIX_CARDS}.f-b-r-r.24.60.harp"
+    gap = 0.8
     calls = [["One row"], ["Yarn B3"] + ["One row"] * 5, ["Yarn F5", "One row"], ["One row"] * 9]
     presses = [press for call in calls for press in ["A call starts", *call, "The call ends"]]
-    interrupted = Recording(design, ["New belt"] + presses, 1.0).samples
-    undisturbed = Recording(design, ["New belt"] + ["One row"] * len(calls), 1.0).samples
-    difference = max(abs(a - b) for a, b in zip(interrupted, undisturbed, strict=True))
-    expect(difference < 0.001, f"Calls changed the sound, by as much as {difference:.3f}.")
+    recording = Recording(f"{SIX_CARDS}.f-f-f-f.24.200.strum", ["New belt"] + presses, gap)
+    newest = [row for press, row in zip(presses, recording.rows[1:]) if press == "The call ends"]
+    for at, woven in enumerate(newest, 1):
+        expect_chord(recording, woven, at * gap + LEAD + 0.2)
 
 
 def after_a_call_only_the_newest_row_rings():

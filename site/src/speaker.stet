@@ -25,23 +25,23 @@ pub WebAudio is Speaker {
   fn play(self, plucks: [Pluck], lead: F64) { play_aloud(plucks, lead) }
 }
 
-fn play_aloud(plucks: [Pluck], lead: F64) {
+action play_aloud(plucks: List<Pluck>, lead: F64) {
+  restart if running
+
   if @sound is none and window.supports("AudioContext") { @sound = open_sound() }
   opened = @sound else return
-  if opened.context.state != :running { wake(opened.context) }
 
   // A new string takes a moment to work out, so the clock is read only once they're all ready.
   buffers = plucks.map(pluck => string_of(opened.context, pluck.yarn))
+
+  // A phone suspends a page's sound for a call, which stops its clock. Only the newest notes wait
+  // for it, or they'd all sound at once. If the browser refuses, the next ones ask again.
+  if opened.context.state != :running {
+    await opened.context.resume() catch _ { return }
+  }
+
   start = opened.context.current_time + lead
   for at, pluck in plucks { ring(opened, pluck, buffers[at], start + pluck.delay) }
-}
-
-// A phone suspends a page's sound for a call, and doesn't always give it back unasked.
-action wake(context: AudioContext) {
-  overlap if running
-
-  // If the browser refuses, the next note asks again.
-  await context.resume() catch _ { return }
 }
 
 fn open_sound() -> Sound {
