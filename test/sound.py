@@ -37,6 +37,12 @@ RINGING = 0.004
 # These have all 21 yarns among them.
 SIX_CARDS = "c3d3e3f3s1-a3b3g3a3z1-d4e4f4g4s1-b4c4a4d4z2-f5g5c5b5s2-d5c5a5e5z3"
 
+# No yarn here is an overtone of another, and the first three rows have none in common.
+TWO_CARDS = "c5f4a4d5s1-c5e5g4b4z1"
+
+# A string is stronger than this as it's plucked, and a neighboring pitch is weaker.
+PLUCKED = 0.015
+
 
 class Site(http.server.SimpleHTTPRequestHandler):
     """Serves the built page with recorder.js added, and takes the recording."""
@@ -134,6 +140,12 @@ class Recording:
 
         return {yarn: level(hertz) for yarn, hertz in HERTZ.items()}
 
+    def plucked(self):
+        """The yarns that were plucked at any time."""
+        starts = range(len(self.samples) * 20 // RATE - 4)
+        stretches = [self.levels(start / 20, 0.2) for start in starts]
+        return {yarn for levels in stretches for yarn in HERTZ if levels[yarn] > PLUCKED}
+
 
 def is_overtone(yarn, of):
     ratio = HERTZ[yarn] / HERTZ[of]
@@ -207,8 +219,15 @@ def after_a_call_only_the_newest_row_rings():
     expect_chord(recording, recording.rows[-1], gap + LEAD)
 
 
+def a_row_is_heard_though_the_next_comes_early():
+    presses = ["New belt", "One row", "One row", None, None]
+    plucked = Recording(f"{TWO_CARDS}.f-f-f-f.24.30.harp", presses, 0.5).plucked()
+    expect("E5" in plucked, f"E5 was woven, but only {sorted(plucked)} were plucked.")
+
+
 each_yarn_in_the_basket_sounds_its_own_pitch()
 each_row_rings_as_the_chord_of_its_colors()
 each_card_sounds_its_own_color_as_the_hand_reaches_it()
 calls_leave_no_trace_in_the_sound()
 after_a_call_only_the_newest_row_rings()
+a_row_is_heard_though_the_next_comes_early()
