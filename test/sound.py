@@ -219,6 +219,23 @@ def after_a_call_only_the_newest_row_rings():
     expect_chord(recording, recording.rows[-1], gap + LEAD)
 
 
+def at_any_pace_each_stitch_is_plucked_and_then_damped():
+    for count, gap in [(3, 0.1), (3, 0.3), (2, 0.2), (2, 0.9), (3, 1.1)]:
+        presses = ["New belt"] + ["One row"] * count + [None] * math.ceil(1.5 / gap)
+        recording = Recording(f"{TWO_CARDS}.f-f-f-f.24.30.harp", presses, gap)
+        rows = recording.rows[1 : count + 1]
+        unheard = {yarn for row in rows for yarn in row} - recording.plucked()
+
+        # The last strum begins on this card, so the card's earlier notes end there.
+        card = 0 if count % 2 == 1 else 1
+        levels = recording.levels(count * gap + LEAD + 0.2, 0.4)
+        undamped = [row[card] for row in rows[:-1] if levels[row[card]] > RINGING]
+        expect(
+            not unheard and not undamped,
+            f"With rows {gap} s apart, {sorted(unheard)} weren't heard, and {undamped} rang on.",
+        )
+
+
 def a_row_is_heard_though_the_next_comes_early():
     presses = ["New belt", "One row", "One row", None, None]
     plucked = Recording(f"{TWO_CARDS}.f-f-f-f.24.30.harp", presses, 0.5).plucked()
@@ -230,4 +247,5 @@ each_row_rings_as_the_chord_of_its_colors()
 each_card_sounds_its_own_color_as_the_hand_reaches_it()
 calls_leave_no_trace_in_the_sound()
 after_a_call_only_the_newest_row_rings()
+at_any_pace_each_stitch_is_plucked_and_then_damped()
 a_row_is_heard_though_the_next_comes_early()
