@@ -16,8 +16,17 @@ data Sound { context: AudioContext, input: GainNode }
 var sound: Sound? = none
 var strings = Map<Yarn, AudioBuffer>()
 
-// The volume of the note that each card played last.
-var ringing = Map<Int, GainNode>()
+// A note that starts at `time`. `damps` is the volume of the one before it on its card.
+data Voice {
+  pluck: Pluck,
+  time: F64,
+  source: AudioBufferSourceNode,
+  volume: GainNode,
+  damps: GainNode?,
+}
+
+// Each card's newest note, which may not have started yet.
+var voices = Map<Int, Voice>()
 
 pub data WebAudio {}
 
@@ -41,7 +50,18 @@ action play_aloud(plucks: List<Pluck>, lead: F64) {
   }
 
   start = opened.context.current_time + lead
-  for at, pluck in plucks { ring(opened, pluck, buffers[at], start + pluck.delay) }
+  for at, pluck in plucks {
+    hurry(opened, pluck.card, start)
+    ring(opened, pluck, buffers[at], start + pluck.delay, @voices.get(pluck.card)?.volume)
+  }
+}
+
+// If the last strum won't have reached this card by `time`, its note is played then instead.
+fn hurry(output: Sound, card: Int, time: F64) {
+  late = @voices.get(card) else return
+  if late.time <= time { return }
+  late.source.stop()
+  ring(output, late.pluck, string_of(output.context, late.pluck.yarn), time, late.damps)
 }
 
 fn open_sound() -> Sound {
@@ -61,7 +81,7 @@ fn open_sound() -> Sound {
   Sound { context, input }
 }
 
-fn ring(output: Sound, pluck: Pluck, buffer: AudioBuffer, time: F64) {
+fn ring(output: Sound, pluck: Pluck, buffer: AudioBuffer, time: F64, damps: GainNode?) {
   context = output.context
 
   // Strings of the same pitch are tuned a few cents apart, so that they don't cancel each other.
@@ -75,8 +95,8 @@ fn ring(output: Sound, pluck: Pluck, buffer: AudioBuffer, time: F64) {
   source.start(time)
 
   // The card's last note is damped, or it would blur into the new chord.
-  if @ringing.get(pluck.card) is some(last) { _ = last.gain.set_target_at_time(0, time, 0.06) }
-  @ringing[pluck.card] = volume
+  if damps is some(last) { _ = last.gain.set_target_at_time(0, time, 0.06) }
+  @voices[pluck.card] = Voice { pluck, time, source, volume, damps }
 }
 
 fn string_of(context: AudioContext, yarn: Yarn) -> AudioBuffer {
