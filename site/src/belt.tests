@@ -18,3 +18,14 @@ test "a long belt shows its last forty rows in order, each in the color it was w
     expect tab.attribute(css(row), "transform") == "translate({number * 26} 0)"
   }
 }
+
+fn last_heard() -> List<Yarn>? {
+  Speaker.play.calls.last().map(call => call.args.plucks.map(pluck => pluck.yarn))
+}
+
+test "the keyboard can reach the belt, and play a row again" {
+  tab = open_tab("/")
+  tab.press_in("How it works", "tab")
+  tab.press("left")
+  expect last_heard() == yarns_in(tab, ".belt .newest")
+}
