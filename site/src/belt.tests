@@ -29,3 +29,20 @@ test "the keyboard can reach the belt, and play a row again" {
   tab.press("left")
   expect last_heard() == yarns_in(tab, ".belt .newest")
 }
+
+test "the keyboard plays each row that's in sight, just as a touch does" {
+  set_time_limit(120s)
+  rows = each(1, 2, 44)
+  tab = open_tab("/#c3g4a4a5s1-d3e3f3g3z2.fff-frr-rrr-rrr.16.80.roll")
+  tab.click("New belt")
+  for _ in 0..rows { tab.click("One row") }
+  tab.press_in("How it works", "tab")
+
+  // The drawing is 700 long, and a row 26.
+  in_sight = min(rows, 27)
+  for _ in 0..in_sight { tab.press("left") }
+  for back in 1..=in_sight { tab.click(css(".belt .woven:nth-last-child({back})")) }
+  heard = Speaker.play.calls[rows..].map(call => call.args.plucks)
+  expect heard.size == 2 * in_sight
+  expect heard[..in_sight] == heard[in_sight..]
+}
