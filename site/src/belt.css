@@ -1,4 +1,6 @@
 .belt { display: block; width: 100%; height: 100%; mask-image: linear-gradient(to right, transparent, black 8%) }
+.belt:focus { outline: none }
+.belt:focus-visible { outline: 2px solid var(--gold); outline-offset: -2px }
 .cloth { transition: translate 220ms ease-out }
 
 .fringe { fill: none; stroke-width: 2.2 }
@@ -6,7 +8,7 @@
 .ring { stroke: #b98f45; stroke-width: 6 }
 .knot { fill: var(--linen) }
 
-.unwinds { fill: var(--gold) }
+.unwinds, .chosen { fill: var(--gold) }
 text { fill: var(--muted-foreground); font-size: 12px; text-anchor: middle }
 .newest text { fill: var(--linen); font-weight: 700 }
 

@@ -1,22 +1,50 @@
 // Draws the newest part of the belt, which grows at its right-hand end.
+import widgets/list_keys
 import ./chord
 import ./cloth { Stitches, lane_width, lane_y, row_length }
 import ./loom { Loom, Row }
 
 const length = 700
+const rows_in_sight = length.ceil_div(row_length)
 
 pub view Belt(loom: Loom, on.touch: Row) {
+  // The number of the row that the keys last went to.
+  var chosen: Int? = none
+
+  fn touch_by_key(event: KeyEvent) {
+    if event.alt or event.meta { return }
+    rows = loom.belt[max(loom.belt.size - rows_in_sight, 0)..]
+    from = rows.find_where(row => row.number == @chosen)
+    to = match list_keys.move_for(event.key, :row) {
+      some(move) => list_keys.item_after(move, from, rows.size, :stop, _ => true)
+      none => if event.key is "Enter" | " " { from } else { none }
+    }
+
+    row = rows[to else return]
+    event.prevent_default()
+    @chosen = row.number
+    on.touch(row)
+  }
+
   <svg
     class="belt"
     viewBox="{-length} -200 {length} 400"
     preserveAspectRatio="xMaxYMid slice"
     role="img"
     aria-label="A belt of {loom.rows_woven.with_noun("row", "rows")}"
+    tabindex="0"
+    on.keydown={touch_by_key(event)}
+    on.blur={@chosen = none}
   >
     <g class="cloth" style.translate="{-loom.rows_woven * row_length - 20}px">
       <Fringe loom={loom}/>
       for row in loom.belt {
-        <BeltRow row={row} is_newest={row.number == loom.rows_woven} on.touch={on.touch(row)}/>
+        <BeltRow
+          row={row}
+          is_newest={row.number == loom.rows_woven}
+          is_chosen={row.number == @chosen}
+          on.touch={on.touch(row)}
+        />
       }
     </g>
   </svg>
@@ -37,7 +65,7 @@ view Fringe(loom: Loom) {
   </g>
 }
 
-view BeltRow(row: Row, is_newest: Bool, on.touch) {
+view BeltRow(row: Row, is_newest: Bool, is_chosen: Bool, on.touch) {
   live edge = row.stitches.size * lane_width / 2
 
   <g
@@ -47,6 +75,7 @@ view BeltRow(row: Row, is_newest: Bool, on.touch) {
     transform="translate({row.number * row_length} 0)"
   >
     <Stitches row={row} is_new={is_newest}/>
+    if is_chosen { <path class="chosen" d="M-7 {-@edge - 36}h14l-7 12Z"/> }
     if row.unwinds() {
       <rect class="unwinds" x={-row_length / 2} y={@edge + 7} width={row_length + 1} height="3"/>
     }

@@ -46,3 +46,13 @@ test "the keyboard plays each row that's in sight, just as a touch does" {
   expect heard.size == 2 * in_sight
   expect heard[..in_sight] == heard[in_sight..]
 }
+
+test "the chosen row stays marked as the belt grows, and Enter plays it again" {
+  tab = open_tab("/#c3g4a4a5s1.f-f-f-f.24.80.roll")
+  tab.press_in(css(".belt"), "home")
+  for key in ["right", "r", "enter"] { tab.press(key) }
+  expect last_heard() == [Yarn.a4].list()
+  expect tab.count(css(".belt .woven:nth-last-child(16) .chosen")) == 1
+  tab.press("tab")
+  expect tab.count(css(".belt .chosen")) == 0
+}

@@ -11,7 +11,7 @@ pub view Help(on.close) {
         <strong>"Cards. "</strong>
         "Each square card holds four threads, and a quarter turn brings a different one to the top. "
         "The top threads are woven into a row, and strummed as a chord. "
-        "Touch a row of the belt to hear it again."
+        "Touch a row of the belt to hear it again, or Tab to the belt and use the arrow keys."
       </p>
       <p>
         <strong>"Groups and slant. "</strong>
