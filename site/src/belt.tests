@@ -1,4 +1,4 @@
-import test_tabs { css, open_tab }
+import test_tabs { BrowserTab, css, open_tab }
 import ./reading { Listener, yarns_in }
 import ./speaker { Speaker }
 import ./yarn { Yarn }
@@ -55,4 +55,16 @@ test "the chosen row stays marked as the belt grows, and Enter plays it again" {
   expect tab.count(css(".belt .woven:nth-last-child(16) .chosen")) == 1
   tab.press("tab")
   expect tab.count(css(".belt .chosen")) == 0
+}
+
+fn is_within_belt(tab: BrowserTab, part: Str) -> Bool {
+  (frame, box) = (tab.bounding_box(css(".belt")), tab.bounding_box(css(".belt {part}")))
+  frame.y <= box.y and box.y + box.height <= frame.y + frame.height
+}
+
+test "a window of 600 pixels shows the newest chord's name" {
+  set_time_limit(120s)
+  tab = open_tab("/")
+  tab.resize(600, 900)
+  expect is_within_belt(tab, ".newest text")
 }
