@@ -68,3 +68,19 @@ test "a window of 600 pixels shows the newest chord's name" {
   tab.resize(600, 900)
   expect is_within_belt(tab, ".newest text")
 }
+
+test "the widest belt's rows are shown whole, with all their marks, in a window of any width" {
+  set_time_limit(120s)
+  cards = "b3b3b3b3s1-d4d4d4d4s1" + "-f4f4f4f4z1".repeat(14)
+  tab = open_tab("/#{cards}.f-f-f-f.8.80.roll")
+  tab.press_in(css(".belt"), "end")
+  expect tab.count(css(".belt .newest :is(.chosen, .clash, .unwinds, text)")) == 4
+  var cut_off_at = List<Int>()
+  for width in 319..1400 by 40 {
+    tab.resize(width, 900)
+    rows = [".newest", ".woven:nth-last-child(2)"]
+    if not rows.all(row => is_within_belt(tab, row)) { cut_off_at.push(width) }
+  }
+
+  expect cut_off_at == []
+}
