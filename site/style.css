@@ -41,6 +41,6 @@ h2 { font-size: 1.375rem }
 }
 
 @media (width < 40rem) {
-  .loom { grid-template: 13rem auto / minmax(0, 1fr) }
+  .loom { grid-template: minmax(13rem, auto) auto / minmax(0, 1fr) }
   main { padding-inline: 0.5rem }
 }
