@@ -41,3 +41,12 @@ test "a pass may go well over the highest limit, and is still unwound with no cl
   expect piece.planned.size == 32 and piece.straight_clashes == 8
   expect piece.unwinding.size == 33 and count_clashes(piece.unwinding) == 0
 }
+
+test "packs that only turn forward are unwound with no needless clash" {
+  (cards, limit) = each(
+    ("g4f3a4b4s1-e4c3d4e4s1-a4c4c3f3s1-b5a4e5e5s1", 18),
+    ("c4f4d4c3s1-g3c3g3c4s1-c3b5f4g5s1-d3b4b5e4s1-f5b5b4e5s1-a4c4c5d5s1", 13),
+  )
+  piece = Piece(notation.parse("{cards}.f-f-f-f.{limit}.80.roll") else panic("it's misspelled"))
+  expect count_clashes(piece.unwinding) == 0
+}
