@@ -154,8 +154,15 @@ test "on packs of eight cards, the composer has no needless clash" {
   expect needless_clashes(cards, twists) == 0
 }
 
-// The beam is narrow for the sake of speed, and now and then drops the way to the best passage.
-test "on sixty packs of 12 to 16 cards, the composer has at most two needless clashes in all" {
+// A plan leaves a whole group at the tightest twist, so none of its cards has time to lose.
+test "on packs that were turned as one, the composer has no needless clash" {
+  set_time_limit(240s)
+  (size, twist) = each((4, 18), (6, -13), (8, 12), (16, 12))
+  (cards, _) = random_pack(each(0..30), size, 0)
+  expect needless_clashes(cards, List.filled(size, twist)) == 0
+}
+
+test "on sixty packs of 12 to 16 cards, the composer has no needless clash" {
   set_time_limit(240s)
   var total = 0
   for (size, max_twist) in [(12, 12), (14, 16), (16, 8)] {
@@ -165,7 +172,7 @@ test "on sixty packs of 12 to 16 cards, the composer has at most two needless cl
     }
   }
 
-  expect total <= 2
+  expect total == 0
 }
 
 test "the search reaches from a twist of sixty either way, and declines any more" {
