@@ -11,7 +11,7 @@ import ./passage { Move }
 import ./yarn { Note }
 
 // How many sketches are kept after each row, for each number of clashes.
-const beam_width = 12
+const beam_width = 20
 
 // A row that's `free` may use any notes, and is counted as a clash.
 type Scale = on_c | on_f | on_g | free
@@ -29,15 +29,18 @@ type Places = u64
 const place_count = 64
 
 // One card's way home. `start` and `home` are the bits for its present twist and for zero, and
-// `allowed` has, for each scale, the places where its top thread belongs to that scale.
-data Lane { start: Int, home: Int, allowed: List<Places> }
+// `allowed` has, for each scale, the places where its top thread belongs to that scale. `near` has,
+// for each number of turns, the places that are no further than that from home.
+data Lane { start: Int, home: Int, allowed: List<Places>, near: List<Places> }
 
 // Returns none if the card is too twisted for both ends of its way to fit in one set.
-fn lane_of(card: Card, twist: Int) -> Lane? {
+fn lane_of(card: Card, twist: Int, max_rows: Int) -> Lane? {
   if twist.abs() > place_count - 4 { return none }
   home = (place_count - twist) / 2
   allowed = Scale.all.map(scale => places_in(scale, card, home))
-  Lane { start: home + twist, home, allowed }
+  var near: List<Places> = [only(home)]
+  for turns in 0..max_rows { near.push(with_neighbors(near[turns])) }
+  Lane { start: home + twist, home, allowed, near }
 }
 
 fn places_in(scale: Scale, card: Card, home: Int) -> Places {
@@ -51,9 +54,11 @@ fn places_in(scale: Scale, card: Card, home: Int) -> Places {
 
 fn only(place: Int) -> Places { u64(1) << place }
 
+fn with_neighbors(places: Places) -> Places { places | (places <<% 1) | (places >> 1) }
+
 // Where the card could be after one more row in this scale.
 fn Lane.advance(self, from: Places, scale: Scale) -> Places {
-  (from | (from <<% 1) | (from >> 1)) & @allowed[Int(scale)]
+  with_neighbors(from) & @allowed[Int(scale)]
 }
 
 // How many turns the nearest of these places is from home.
@@ -61,27 +66,22 @@ fn Lane.distance(self, places: Places) -> Int {
   min((places >> @home).trailing_zeros(), (places <<% (place_count - 1 - @home)).leading_zeros())
 }
 
-// The scales of a passage's first rows, and where they could leave each card. `effort` sums the
-// squares of the cards' distances from home, so it's zero when they can all be there.
-data Sketch { scales: List<Scale>, reach: List<Places>, clashes: Int, effort: Int }
+// The scales of a passage's first rows, and where they could leave each card. `effort` is zero when
+// the cards can all be home. It sums a high power of their distances, since it's the card that lags
+// the most that will force a clash.
+data Sketch { scales: List<Scale>, reach: List<Places>, effort: F64 }
 
 // Returns none if that scale leaves some card unable to get home in time.
 fn Sketch.extended(self, scale: Scale, lanes: [Lane], rows_left: Int) -> Sketch? {
-  var reach = List<Places>(), effort = 0
+  var reach = List<Places>(), effort = 0.0
   for at, lane in lanes {
-    places = lane.advance(@reach[at], scale)
-    distance = lane.distance(places)
-    if places == 0 or distance > rows_left { return none }
+    places = lane.advance(@reach[at], scale) & lane.near[rows_left]
+    if places == 0 { return none }
     reach.push(places)
-    effort += distance * distance
+    effort += F64(lane.distance(places)).pow(8.0)
   }
 
-  clashes = if scale == :free { @clashes + 1 } else { @clashes }
-  Sketch { scales: @scales + [scale], reach, clashes, effort }
-}
-
-fn Sketch.continuations(self, lanes: [Lane], rows_left: Int) -> List<Sketch> {
-  Scale.all.filter_map(scale => @extended(scale, lanes, rows_left))
+  Sketch { scales: @scales + [scale], reach, effort }
 }
 
 fn Sketch.covers(self, other: Sketch) -> Bool {
@@ -92,33 +92,43 @@ fn Sketch.covers(self, other: Sketch) -> Bool {
   true
 }
 
-// Drops each sketch that can't beat another, and keeps the most promising of the rest.
-fn shortlist(take sketches: List<Sketch>) -> List<Sketch> {
-  sketches.sort_by(
-    sketch => (sketch.clashes, sketch.effort, -sketch.reach.sum(places => places.count_ones()))
-  )
+// Keeps the most promising sketches, apart from any that can't beat another or one of the rivals.
+fn shortlist(take sketches: List<Sketch>, rivals: [Sketch]) -> List<Sketch> {
+  sketches.sort_by(sketch => (sketch.effort, -sketch.reach.sum(places => places.count_ones())))
   var kept = List<Sketch>()
   for sketch in take sketches {
-    has_room = kept.count(other => other.clashes == sketch.clashes) < beam_width
-    if has_room and not kept.any(other => other.covers(sketch)) { kept.push(sketch) }
+    if kept.size == beam_width { break }
+    is_beaten = kept.any(other => other.covers(sketch)) or rivals.any(rival => rival.covers(sketch))
+    if not is_beaten { kept.push(sketch) }
   }
 
   kept
 }
 
-// Prefers fewer clashes, and then fewer rows.
+// Looks for a passage with no clashes, then for one with one, and so on. It takes the shortest.
 fn choose_scales(lanes: [Lane], max_rows: Int) -> List<Scale>? {
-  reach = lanes.map(lane => only(lane.start))
-  var sketches: List<Sketch> = [Sketch { scales: [], reach, clashes: 0, effort: 0 }]
-  var best: Sketch? = none
-  for rows_left in reverse 0..max_rows {
-    var longer = sketches.flat_map(sketch => sketch.continuations(lanes, rows_left))
-    if best is some(to_beat) { longer.retain(sketch => sketch.clashes < to_beat.clashes) }
-    sketches = shortlist(longer)
-    if sketches.first_where(sketch => sketch.effort == 0) is some(finished) { best = finished }
+  start = Sketch { scales: [], reach: lanes.map(lane => only(lane.start)), effort: 0.0 }
+
+  // For each number of rows, the sketches that have one clash fewer than is now allowed.
+  var cleaner = List.filled(max_rows + 1, List<Sketch>())
+  for clashes in 0..=max_rows {
+    var sketches: List<List<Sketch>> = [if clashes == 0 { [start] } else { [] }]
+    for row in 0..max_rows {
+      rows_left = max_rows - row - 1
+      var longer = cleaner[row].filter_map(sketch => sketch.extended(:free, lanes, rows_left))
+      for scale in [Scale.on_c, :on_f, :on_g] {
+        longer.append(sketches[row].filter_map(sketch => sketch.extended(scale, lanes, rows_left)))
+      }
+
+      kept = shortlist(longer, cleaner[row + 1])
+      if kept.first() is some(best) and best.effort == 0.0 { return best.scales }
+      sketches.push(kept)
+    }
+
+    cleaner = sketches
   }
 
-  best?.scales
+  none
 }
 
 // Works back from home to find the card's turns. It keeps as near as it can to an even pace, so
@@ -146,7 +156,7 @@ fn has_place(places: Places, place: Int) -> Bool {
 
 pub fn propose(cards: [Card], twists: [Int], max_rows: Int) -> List<Move>? {
   var lanes = List<Lane>()
-  for at, card in cards { lanes.push(try lane_of(card, twists[at])) }
+  for at, card in cards { lanes.push(try lane_of(card, twists[at], max_rows)) }
 
   // Cards that are threaded and twisted alike, as in a symmetrical belt, are searched only once.
   scales = try choose_scales(Set.of(lanes).keys(), max_rows)
