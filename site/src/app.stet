@@ -22,6 +22,9 @@ claim never uses Loom.weave except [player.weave_aloud, workshop.with_head_start
 // Apart from a yarn that's tried out, nothing but a row's strum is sent to the speaker.
 claim never uses Speaker.play except [player.sound, player.try_out]
 
+// The plan is broken off only for the player's Unwind now.
+claim never uses Loom.unwind except [player.unwind]
+
 view Page() {
   <main class="dark" on.keydown={commands.press(event)}>
     <header>

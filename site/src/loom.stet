@@ -40,7 +40,12 @@ pub type Loom {
     every tally in @tallies { tally.twist.abs() < max_twist_limit + @next_step }
   }
 
-fn twists_of(tallies: [Tally]) -> List<Int> { tallies.map(tally => tally.twist) }
+fn twists_of(tallies: [Tally]) -> List<Int> {
+  claim result.size == tallies.size
+  claim every at, tally in tallies { result[at] == tally.forward - tally.back }
+
+  tallies.map(tally => tally.twist)
+}
 
 spec fn is_at_limit(tallies: [Tally], design: Design) -> Bool {
   any tally in tallies { (tally.forward - tally.back).abs() >= design.twist_limit }

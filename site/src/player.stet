@@ -60,7 +60,7 @@ fn sound(row: Row, after: Duration) {
   claim Speaker.play.calls.size == 1
   claim before Speaker.play(plucks, _) {
     plucks.size == row.stitches.size and every card, pluck in plucks {
-      pluck.card == card and pluck.yarn == row.stitches[card].yarn
+      pluck.card == card and pluck.yarn == row.stitches[card].yarn and pluck.loudness > 0.0
     }
   }
 

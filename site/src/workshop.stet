@@ -27,12 +27,24 @@ fn saved_history() -> History<Design> {
 }
 
 fn with_head_start(design: Design) -> Loom {
+  claim result.design == design and result.rows_woven == 16
+
   var fresh = Loom(design)
-  for _ in 0..head_start_rows { _ = fresh.weave() }
+  for row in 0..head_start_rows {
+    invariant fresh.design == design and fresh.rows_woven == row
+
+    _ = fresh.weave()
+  }
+
   fresh
 }
 
-pub fn weave() -> Row { @loom.weave() }
+pub fn weave() -> Row {
+  // The caller strums what's returned, so that has to be the one row that the belt gained.
+  claim @loom.rows_woven == old @loom.rows_woven + 1 and @loom.belt.last() == result
+
+  @loom.weave()
+}
 
 pub fn unwind() { @loom.unwind() }
 
@@ -79,6 +91,7 @@ fn put_on_loom(take next: Design) {
 
 // The same belt carries on, unless the change makes it wider or narrower.
 fn carry_on_with(take next: Design) {
+  claim @loom.design == old next
   claim if old next.cards.size == old @loom.design.cards.size {
     @loom.tallies == old @loom.tallies and @loom.belt == old @loom.belt
   }
