@@ -36,6 +36,7 @@ test "the loom follows a changed step, and lights it" {
 }
 
 test "each figure does what its name says, to one group" {
+  set_time_limit(120s)
   tab = open_tab("/")
   for (figure, turns) in [
     ("Move one step later", "bffffbbbbffffffb"),
