@@ -1,8 +1,10 @@
-// All that a player chooses: the threading, the plan of turns, and how it's played.
+// All that a player chooses: the threading, each section's turns, their order, and how it's played.
 import ./card { Card, Group, Turn }
 
 pub const max_cards = 16
 pub const max_steps = 16
+pub const max_sections = 4
+pub const max_entries = 8
 pub const max_twist_limit = 24
 pub const min_tempo = 30
 pub const max_tempo = 200
@@ -13,7 +15,14 @@ pub type Pack = List<Card> where 1 <= it.size <= max_cards
 pub type Step = [Turn; 4]
 pub type Plan = List<Step> where 1 <= it.size <= max_steps
 
-// The cards are unwound when a pass through the plan leaves any of them with this much twist.
+// A design has a plan for each section. Its order names them by their places in that list.
+pub type Sections = List<Plan> where 1 <= it.size <= max_sections
+pub type Section = Int where 0 <= it < max_sections
+pub type Order = List<Section> where 1 <= it.size <= max_entries
+
+pub fn letter(section: Section) -> Text { ["A", "B", "C", "D"][section] }
+
+// The cards are unwound when an entry of the order leaves any of them with this much twist.
 pub type TwistLimit = Int where 1 <= it <= max_twist_limit
 
 // In rows a minute.
@@ -28,13 +37,16 @@ pub table Touch | label: Str | spread: F64 {
 
 pub data Design {
   cards: Pack,
-  plan: Plan,
+  sections: Sections,
+  order: Order = [0],
   twist_limit: TwistLimit = 16,
   tempo: Tempo = 80,
   touch: Touch = :roll,
-}
+} where order.all(section => section < sections.size)
+
+pub fn Design.plan_of(self, entry: Int) -> read Plan { @sections[@order[entry]] }
 
 // The twist that one pass through the plan adds to each card of a group.
-pub fn Design.twist_per_pass(self, group: Group) -> Int { @plan.sum(step => step[group].twist) }
+pub fn twist_per_pass(plan: Plan, group: Group) -> Int { plan.sum(step => step[group].twist) }
 
 pub fn Design.has_cards_in(self, group: Group) -> Bool { @cards.any(card => card.group == group) }

@@ -1,6 +1,6 @@
 // The changes that a player can make to a design. One that would pass a limit does nothing.
 import ./card { Card, Group, Hole, Turn, group_count }
-import ./design { Design, max_cards, max_steps }
+import ./design { Design, Plan, max_cards, max_steps }
 import ./yarn { Yarn }
 
 pub type CardChange = thread(hole: Hole, yarn: Yarn) | flip | regroup
@@ -53,19 +53,17 @@ table next_choice(turn: Turn) -> Turn {
   :rest    => :forward
 }
 
-pub fn cycle_turn(edit design: Design, step: Int, group: Group) {
-  design.plan[step][group] = next_choice(design.plan[step][group])
+pub fn cycle_turn(edit plan: Plan, step: Int, group: Group) {
+  plan[step][group] = next_choice(plan[step][group])
 }
 
 // The new step repeats the last one.
-pub fn add_step(edit design: Design) {
-  if design.plan.size < max_steps {
-    design.plan = design.plan + [design.plan[design.plan.size - 1]]
-  }
+pub fn add_step(edit plan: Plan) {
+  if plan.size < max_steps { plan = plan + [plan[plan.size - 1]] }
 }
 
-pub fn remove_step(edit design: Design) {
-  if design.plan.size > 1 { design.plan = design.plan[..design.plan.size - 1].list() }
+pub fn remove_step(edit plan: Plan) {
+  if plan.size > 1 { plan = plan[..plan.size - 1].list() }
 }
 
 // A figure sets all of one group's turns at once.
@@ -78,9 +76,9 @@ pub table Figure | label: Str {
   delayed        | "Move one step later"
 }
 
-pub fn apply_figure(edit design: Design, group: Group, figure: Figure) {
-  was = design.plan.map(step => step[group])
-  for step in 0..was.size { design.plan[step][group] = figure.turn_at(step, was) }
+pub fn apply_figure(edit plan: Plan, group: Group, figure: Figure) {
+  was = plan.map(step => step[group])
+  for step in 0..was.size { plan[step][group] = figure.turn_at(step, was) }
 }
 
 fn Figure.turn_at(self, step: Int, was: [Turn]) -> Turn {

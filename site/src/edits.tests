@@ -8,7 +8,7 @@ test "narrowing takes back a widening" (design: Design) {
 test "a middle card, which is its own twin, is changed just once" {
   var design = Design {
     cards: [Card { threads: [:c3; 4], slant: :s, group: 3 }],
-    plan: [[:rest; 4]],
+    sections: [[[:rest; 4]]],
   }
 
   change_card(edit design, 0, :flip, true)

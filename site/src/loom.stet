@@ -1,18 +1,21 @@
-// The loom follows a design's plan, row by row, and unwinds the cards when they're too twisted.
+// The loom follows a design's order, row by row, and unwinds the cards when they're too twisted.
 import ./card { Stitch, Tally }
 import ./chord
 import ./composer
-import ./design { Design, max_steps, max_twist_limit }
+import ./design { Design, Section, max_twist_limit }
 import ./passage { Move, clashing_rows, is_unwinding, straight_back, tightest }
 import ./yarn { Yarn }
 
 // Older rows have been wound out of sight, and are forgotten.
 pub const rows_kept = 40
 
-// `number` counts from 1. `step` is the plan's step that wove it, or none in an unwinding passage.
-pub data Row { key number: Int, stitches: List<Stitch>, step: Int? }
+// An entry of the order, the section that it names, and a step of that section. All count from 0.
+pub data Place { entry: Int, section: Section, step: Int }
 
-pub fn Row.unwinds(self) -> Bool { @step is none }
+// `number` counts from 1. `place` is the step that wove it, or none in an unwinding passage.
+pub data Row { key number: Int, stitches: List<Stitch>, place: Place? }
+
+pub fn Row.unwinds(self) -> Bool { @place is none }
 
 pub fn Row.yarns(self) -> List<Yarn> { @stitches.map(stitch => stitch.yarn) }
 
@@ -21,20 +24,30 @@ pub type Loom {
   pub readonly tallies: List<Tally>,
   pub readonly belt: List<Row> = [],
   pub readonly rows_woven: Int = 0,
+  // The step that's due, once any unwinding is over.
+  pub readonly next_entry: Int = 0,
   pub readonly next_step: Int = 0,
   // What's left of the unwinding passage. It's empty while the plan is being followed.
   pub readonly unwinding: List<Move> = [],
 }
   claim @tallies.size == @design.cards.size
-  claim 0 <= @next_step < @design.plan.size
+  claim 0 <= @next_entry < @design.order.size
+  claim 0 <= @next_step < @design.plan_of(@next_entry).size
   // The belt is the newest rows, in the order they were woven, with none left out.
   claim @belt.size == min(@rows_woven, rows_kept)
   claim every at, row in @belt { row.number == @rows_woven - @belt.size + at + 1 }
   claim @unwinding.is_empty() or is_unwinding(@unwinding, twists_of(@tallies))
-  // After a passage, the plan starts from its first step.
+  // After a passage, an entry starts from its first step.
   claim @unwinding.is_empty() or @next_step == 0
-  // No pass ever begins with a card at the design's limit or over it.
+  // No entry ever begins with a card at the design's limit or over it.
   claim if @unwinding.is_empty() and @next_step == 0 { not is_at_limit(@tallies, @design) }
+  // An order of two or more entries never begins with any twist.
+  claim if @unwinding.is_empty()
+      and @design.order.size > 1
+      and @next_entry == 0
+      and @next_step == 0 {
+        every tally in @tallies { tally.forward == tally.back }
+      }
   // However long the plan is followed, and however it's edited, it can't build up endless twist.
   claim if @unwinding.is_empty() {
     every tally in @tallies { tally.twist.abs() < max_twist_limit + @next_step }
@@ -51,10 +64,18 @@ spec fn is_at_limit(tallies: [Tally], design: Design) -> Bool {
   any tally in tallies { (tally.forward - tally.back).abs() >= design.twist_limit }
 }
 
+// Whether the cards have to be unwound before this entry begins.
+spec fn must_unwind(tallies: [Tally], design: Design, entry: Int) -> Bool {
+  is_at_limit(tallies, design)
+    or (entry == 0
+      and design.order.size > 1
+      and any tally in tallies { tally.forward != tally.back })
+}
+
 pub fn Loom.new(take design: Design) -> Loom {
   claim every tally in result.tallies { tally.forward == 0 and tally.back == 0 }
   claim result.design == old design and result.belt.is_empty()
-  claim result.next_step == 0 and result.unwinding.is_empty()
+  claim result.next_entry == 0 and result.next_step == 0 and result.unwinding.is_empty()
 
   tallies = List.filled(design.cards.size, Tally())
   Loom { design, tallies }
@@ -63,6 +84,11 @@ pub fn Loom.new(take design: Design) -> Loom {
 pub fn Loom.twists(self) -> List<Int> { twists_of(@tallies) }
 
 pub fn Loom.is_twisted(self) -> Bool { @tallies.any(tally => tally.twist != 0) }
+
+// Whether the next row is the piece's first, with the cards as they are on a new belt.
+pub fn Loom.is_at_beginning(self) -> Bool {
+  @next_entry == 0 and @next_step == 0 and @unwinding.is_empty() and not @is_twisted()
+}
 
 // How many of the passage's remaining rows will clash.
 pub spec fn Loom.clashes_ahead(self) -> Int { clashing_rows(@unwinding, @design.cards, @twists()) }
@@ -76,12 +102,15 @@ pub spec fn Loom.clashes_straight_back(self) -> Int {
 pub fn Loom.next_move(self) -> Move {
   claim result.size == @tallies.size
   claim if @unwinding.is_empty() {
-    every at, card in @design.cards { result[at] == @design.plan[@next_step][card.group] }
+    every at, card in @design.cards {
+      result[at] == @design.sections[@design.order[@next_entry]][@next_step][card.group]
+    }
   } else {
     result == @unwinding[0]
   }
 
-  @unwinding.first() else @design.cards.map(card => @design.plan[@next_step][card.group])
+  @unwinding.first()
+    else @design.cards.map(card => @design.plan_of(@next_entry)[@next_step][card.group])
 }
 
 // Turns the cards, and weaves a row from the threads that come to the top.
@@ -100,14 +129,20 @@ pub fn Loom.weave(edit self) -> Row {
   claim @belt.last() == result
   claim @belt == (old @belt + [result])[max(old @belt.size + 1 - rows_kept, 0)..]
 
-  // The plan's steps are taken in order, and it loops.
-  claim if old @unwinding.size == 0 { @next_step == (old @next_step + 1) % @design.plan.size }
-  claim result.step == if old @unwinding.size == 0 { some(old @next_step) } else { none }
+  // An entry's steps are taken in turn, and then the next entry's, and the order loops.
+  spec entry = old @next_entry
+  spec ends_entry = old @next_step == (old @design).plan_of(entry).size - 1
+  claim if old @unwinding.size > 0 {
+    result.place is none and @next_entry == entry
+  } else {
+    result.place == Place { entry, section: @design.order[entry], step: old @next_step }
+      and @next_entry == (if ends_entry { (entry + 1) % @design.order.size } else { entry })
+      and @next_step == (if ends_entry { 0 } else { old @next_step + 1 })
+  }
 
-  // An unwinding starts just when a pass ends with some card at the design's limit or over it.
+  // An unwinding starts just when an entry ends with more twist than the next may begin with.
   claim if old @unwinding.size == 0 {
-    (@unwinding.size > 0)
-      == (old @next_step == @design.plan.size - 1 and is_at_limit(@tallies, @design))
+    (@unwinding.size > 0) == (ends_entry and must_unwind(@tallies, @design, @next_entry))
   }
 
   // A passage is woven to its end, and its last row leaves every card with no twist.
@@ -127,8 +162,9 @@ pub fn Loom.weave(edit self) -> Row {
   tallies = List.filled_by(turns.size, at => @tallies[at].after(turns[at]))
   stitches =
     List.filled_by(turns.size, at => @design.cards[at].stitch(turns[at], tallies[at].twist))
-  step = if @unwinding.is_empty() { some(@next_step) } else { none }
-  row = Row { number: @rows_woven + 1, stitches, step }
+  due = Place { entry: @next_entry, section: @design.order[@next_entry], step: @next_step }
+  place = if @unwinding.is_empty() { some(due) } else { none }
+  row = Row { number: @rows_woven + 1, stitches, place }
   @tallies = tallies
   @rows_woven = row.number
   if @belt.size >= rows_kept { _ = @belt.remove(0) }
@@ -138,25 +174,29 @@ pub fn Loom.weave(edit self) -> Row {
     prove twists_of(@tallies) == passage.twists_after(turns, old @twists())
     prove row.yarns() == passage.top_threads(@design.cards, twists_of(@tallies))
     _ = @unwinding.remove(0)
-  } else if @next_step + 1 < @design.plan.size {
+  } else if @next_step + 1 < @design.plan_of(@next_entry).size {
     @next_step += 1
   } else {
+    @next_entry = (@next_entry + 1) % @design.order.size
     @next_step = 0
-    @unwinding = passage_if_due(@design, twists_of(@tallies))
+    @unwinding = passage_before(@next_entry, @design, twists_of(@tallies))
   }
 
   row
 }
 
-fn passage_if_due(design: Design, twists: [Int]) -> List<Move> {
-  if tightest(twists) < design.twist_limit { return [] }
+// It's empty if the entry may begin with these twists.
+fn passage_before(entry: Int, design: Design, twists: [Int]) -> List<Move> {
+  limit = if entry == 0 and design.order.size > 1 { 1 } else { design.twist_limit }
+  if tightest(twists) < limit { return [] }
   composer.compose(design.cards, twists)
 }
 
-// Breaks off the plan to unwind, unless that's under way. The plan then starts from its first step.
+// Breaks off the entry to unwind, unless that's under way. It then starts from its first step.
 pub fn Loom.unwind(edit self) {
   claim is_unwinding(@unwinding, twists_of(@tallies))
   claim @tallies == old @tallies and @belt == old @belt and @design == old @design
+  claim @next_entry == old @next_entry and @next_step == 0
   claim if old @unwinding.size > 0 { identical(self, old self) }
   claim if old @unwinding.size == 0 { @clashes_ahead() <= @clashes_straight_back() }
 
@@ -169,15 +209,24 @@ pub fn Loom.unwind(edit self) {
 pub fn Loom.revise(edit self, take design: Design) {
   require design.cards.size == @design.cards.size
   claim @design == old design
-  claim @next_step == if old @next_step < design.plan.size { old @next_step } else { 0 }
+
+  // It keeps its place. If that entry is gone the order ends, and if that step is, the entry does.
+  spec entry = old @next_entry
+  claim if entry >= @design.order.size {
+    @next_entry == 0 and @next_step == 0
+  } else if old @next_step >= @design.sections[@design.order[entry]].size {
+    @next_entry == (entry + 1) % @design.order.size and @next_step == 0
+  } else {
+    @next_entry == entry and @next_step == old @next_step
+  }
 
   // No edit takes out any twist, changes what's been woven or calls off an unwinding.
   claim @tallies == old @tallies and @belt == old @belt
   claim if old @unwinding.size > 0 { is_unwinding(@unwinding, twists_of(@tallies)) }
 
-  // An edit starts an unwinding just when it's made between passes, and the new limit is met.
+  // An edit starts an unwinding just when it leaves the loom between entries, with one due.
   claim if old @unwinding.size == 0 {
-    (@unwinding.size > 0) == (@next_step == 0 and is_at_limit(@tallies, design))
+    (@unwinding.size > 0) == (@next_step == 0 and must_unwind(@tallies, @design, @next_entry))
   }
 
   // A passage carries on while its notes stay the same. Any other is composed for the new notes.
@@ -193,9 +242,18 @@ pub fn Loom.revise(edit self, take design: Design) {
 
   is_rethreaded = design.cards.map(card => card.threads) != @design.cards.map(card => card.threads)
   @design = design
-  if @next_step >= @design.plan.size { @next_step = 0 }
+  if @next_entry >= @design.order.size {
+    @next_entry = 0
+    @next_step = 0
+  } else if @next_step >= @design.plan_of(@next_entry).size {
+    @next_entry = (@next_entry + 1) % @design.order.size
+    @next_step = 0
+  }
+
   if @unwinding.is_empty() {
-    if @next_step == 0 { @unwinding = passage_if_due(@design, twists_of(@tallies)) }
+    if @next_step == 0 {
+      @unwinding = passage_before(@next_entry, @design, twists_of(@tallies))
+    }
   } else if is_rethreaded {
     // The rest of the passage was chosen for other notes.
     @unwinding = composer.compose(@design.cards, twists_of(@tallies))

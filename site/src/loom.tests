@@ -1,5 +1,6 @@
 import ./card { Card }
 import ./chord
+import ./notation
 
 // The first card gains two quarter turns in each pass, and the second loses one.
 const drifting = Design {
@@ -7,7 +8,7 @@ const drifting = Design {
     Card { threads: [:c4, :e4, :g4, :a4], slant: :s, group: 0 },
     Card { threads: [:c3, :d3, :g3, :a3], slant: :z, group: 2 },
   ],
-  plan: [[:forward, :forward, :back, :rest], [:forward, :back, :rest, :back]],
+  sections: [[[:forward, :forward, :back, :rest], [:forward, :back, :rest, :back]]],
   twist_limit: 3,
 }
 
@@ -37,7 +38,7 @@ test "a twist that just meets the limit is unwound" {
 }
 
 test "a plan that undoes its own twist is never interrupted" {
-  loom = woven(Design { ..drifting, plan: [[:forward; 4], [:back; 4]], twist_limit: 1 }, 10)
+  loom = woven(Design { ..drifting, sections: [[[:forward; 4], [:back; 4]]], twist_limit: 1 }, 10)
   expect not loom.belt.any(row => row.unwinds())
 }
 
@@ -55,7 +56,7 @@ test "rethreading during a passage composes the rest of it for the new notes" {
 
 test "cutting the plan short ends the pass, and unwinds if that's due" {
   var loom = woven(drifting, 3)
-  loom.revise(Design { ..drifting, plan: [[:forward; 4]] })
+  loom.revise(Design { ..drifting, sections: [[[:forward; 4]]] })
   expect loom.next_step == 0 and loom.unwinding.size == 3
 }
 
@@ -63,4 +64,60 @@ test "only the newest rows are kept, but every turn is counted" {
   loom = woven(drifting, 99)
   expect loom.belt.size == rows_kept and loom.belt[0].number == 60
   expect loom.tallies[0].forward == 51 and loom.tallies[0].back == 48
+}
+
+// Section A leaves twists of +3 and 0.
+fn song(rest: Str) -> Design {
+  notation.parse("c3e4g4a5s1-d4g3a3c5z2.fff-fbr-rrr-rrr{rest}.80.roll")
+    else panic("it's misspelled")
+}
+
+const aba = song("_fr-bb-rr-rr.ABA.4")
+
+// How many rows of unwinding come next, and then the entry and the step that follow them.
+fn coming(take loom: Loom) -> (Int, Int, Int) {
+  var rows = 0
+  loop {
+    if loom.weave().place is some(place) { return (rows, place.entry, place.step) }
+    rows += 1
+  }
+}
+
+fn revised(design: Design, rows: Int, next: Design) -> Loom {
+  var loom = woven(design, rows)
+  loom.revise(next)
+  loom
+}
+
+test "a second entry that's added between passes waits for the twist to be unwound" {
+  expect coming(revised(song(".4"), 3, song(".AA.4"))) == (3, 0, 0)
+  expect coming(revised(song(".4"), 2, song(".AA.4"))) == (0, 0, 2)
+}
+
+test "after Unwind now, a broken entry starts again, or else the one that was due follows" {
+  (rows, next) = each((4, (4, 1, 0)), (3, (3, 1, 0)), (2, (2, 0, 0)), (11, (2, 2, 0)))
+  var loom = woven(aba, rows)
+  loom.unwind()
+  expect coming(loom) == next
+}
+
+test "if the step that's due is taken away, its entry ends there" {
+  expect coming(revised(aba, 4, song("_f-b-r-r.ABA.4"))) == (4, 2, 0)
+  expect coming(revised(aba, 4, song("_f-b-r-r.ABA.5"))) == (0, 2, 0)
+  expect coming(revised(aba, 4, song("_f-b-r-r.AB.5"))) == (4, 0, 0)
+}
+
+test "if the entry that's due is taken away, the order ends there" {
+  expect coming(revised(aba, 10, song("_fr-bb-rr-rr.AB.4"))) == (1, 0, 0)
+  expect coming(revised(aba, 10, song("_fr-bb-rr-rr.A.4"))) == (0, 0, 0)
+}
+
+test "an unwinding is finished though the entry that was to follow it is taken away" {
+  expect coming(revised(aba, 6, song("_fr-bb-rr-rr.A.24"))) == (3, 0, 0)
+}
+
+test "an entry that's changed carries on from the same step of its new section" {
+  var loom = revised(aba, 4, song("_fr-bb-rr-rr.AAA.4"))
+  expect loom.weave().place == Place { entry: 1, section: 0, step: 1 }
+  expect loom.twists() == [5, -2]
 }

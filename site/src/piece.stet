@@ -4,38 +4,32 @@ import ./design { Design }
 import ./loom { Loom, Row }
 import ./passage
 
-// `planned` is whole passes of the plan. `unwinding` is empty if the plan undoes its own twist.
-// `straight_clashes` is how many chords would clash if the cards were just turned straight back.
-pub data Piece { planned: List<Row>, unwinding: List<Row>, straight_clashes: Int }
+// `rows` runs until the order has ended and no twist is left.
+// `straight_clashes` is how many chords would clash if each unwinding just turned straight back.
+pub data Piece { rows: List<Row>, straight_clashes: Int }
 
 pub fn Piece.new(design: Design) -> Piece {
-  // The unwinding, as it's woven, clashes no more often than turning straight back would.
-  claim count_clashes(result.unwinding) <= result.straight_clashes
+  // The unwindings, as they're woven, clash no more often than turning straight back would.
+  claim count_clashes(result.unwinding()) <= result.straight_clashes
 
-  var loom = Loom(design), planned = List<Row>(), unwinding = List<Row>()
+  var loom = Loom(design), rows = List<Row>(), straight_clashes = 0
 
-  // Every pass adds the same twist, so either the first adds none, or the limit is reached.
+  // A longer order always ends untwisted. A lone entry adds the same twist in every pass, so either
+  // the first adds none, or the limit is reached.
   loop {
-    for step in 0..design.plan.size {
-      invariant loom.design == design and loom.next_step == step % design.plan.size
-      invariant step == design.plan.size or loom.unwinding.is_empty()
-      invariant loom.clashes_ahead() <= loom.clashes_straight_back()
-
-      planned.push(loom.weave())
+    row = loom.weave()
+    if not row.unwinds() and not loom.unwinding.is_empty() {
+      twists = loom.twists()
+      straight_clashes += passage.count_clashes(passage.straight_back(twists), design.cards, twists)
     }
 
-    if not loom.is_twisted() or not loom.unwinding.is_empty() { break }
+    rows.push(row)
+    if loom.is_at_beginning() { return Piece { rows, straight_clashes } }
   }
-
-  twists = loom.twists()
-  straight_clashes = passage.count_clashes(passage.straight_back(twists), design.cards, twists)
-  while not loom.unwinding.is_empty() {
-    invariant count_clashes(unwinding) + loom.clashes_ahead() <= straight_clashes
-
-    unwinding.push(loom.weave())
-  }
-
-  Piece { planned, unwinding, straight_clashes }
 }
+
+pub fn Piece.planned(self) -> List<Row> { @rows.filter(row => not row.unwinds()) }
+
+pub fn Piece.unwinding(self) -> List<Row> { @rows.filter(row => row.unwinds()) }
 
 pub fn count_clashes(rows: [Row]) -> Int { rows.count(row => chord.clashes(row.yarns())) }

@@ -3,12 +3,12 @@ import icons { Icon }
 import widgets/menus
 import ./card { Group, Turn, group_count, group_name }
 import ./chart { Chart }
-import ./design { max_steps, max_twist_limit }
+import ./design { max_steps, max_twist_limit, twist_per_pass }
 import ./edits { Figure }
 import ./workshop
 
 pub view Planning() {
-  live plan = workshop.design.plan
+  live plan = workshop.design.sections[0]
 
   <section class="panel editor">
     <hgroup>
@@ -21,7 +21,9 @@ pub view Planning() {
       label="Plan"
       rows={group_count}
       columns={@plan.size}
-      on.pick={workshop.change(design => edits.cycle_turn(edit design, value.column, value.row))}
+      on.pick={workshop.change(
+        design => edits.cycle_turn(edit design.sections[0], value.column, value.row)
+      )}
     >
       view before(group) { <GroupMenu group={group}/> }
       view cell(group, step) {
@@ -29,7 +31,7 @@ pub view Planning() {
         <TurnCell turn={turns[group]} group={group} step={step}/>
       }
       view after(group) {
-        <span class="gain">{card.signed(workshop.design.twist_per_pass(group))}</span>
+        <span class="gain">{card.signed(twist_per_pass(@plan, group))}</span>
       }
     </Chart>
     <p class="hint">
@@ -39,14 +41,14 @@ pub view Planning() {
       <button
         class="small"
         disabled={@plan.size == 1}
-        on.click={workshop.change(edits.remove_step)}
+        on.click={workshop.change(design => edits.remove_step(edit design.sections[0]))}
       >
         <Icon name={icons.minus}/>"Fewer steps"
       </button>
       <button
         class="small"
         disabled={@plan.size == max_steps}
-        on.click={workshop.change(edits.add_step)}
+        on.click={workshop.change(design => edits.add_step(edit design.sections[0]))}
       >
         <Icon name={icons.plus}/>"More steps"
       </button>
@@ -91,7 +93,9 @@ view GroupMenu(group: Group) {
     }
     for figure in Figure.all {
       <menus.MenuItem
-        on.click={workshop.change(design => edits.apply_figure(edit design, group, figure))}
+        on.click={workshop.change(
+          design => edits.apply_figure(edit design.sections[0], group, figure)
+        )}
       >
         {figure.label}
       </menus.MenuItem>

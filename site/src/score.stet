@@ -9,8 +9,8 @@ const most_planned_rows = 64
 
 pub view Score(design: Design) {
   live piece = Piece(design)
-  live planned = @piece.planned[..min(@piece.planned.size, most_planned_rows)].list()
-  live length = (@planned.size + @piece.unwinding.size + 3) * row_length
+  live planned = @piece.planned()[..min(@piece.planned().size, most_planned_rows)].list()
+  live length = (@planned.size + @piece.unwinding().size + 3) * row_length
   live half_width = design.cards.size * lane_width / 2
 
   <section class="score" aria-label="The whole piece">
@@ -21,10 +21,10 @@ pub view Score(design: Design) {
     >
       <g class="planned"><Stretch rows={@planned} half_width={@half_width}/></g>
       <g class="unwinding" transform="translate({(@planned.size + 2) * row_length} 0)">
-        <Stretch rows={@piece.unwinding} half_width={@half_width}/>
+        <Stretch rows={@piece.unwinding()} half_width={@half_width}/>
       </g>
     </svg>
-    <p class="planned"><strong>"Your plan"</strong>" {describe_plan(@piece, design)}"</p>
+    <p class="planned"><strong>"Your plan"</strong>" {describe_plan(@piece)}"</p>
     <p class="unwinding"><strong>"The unwinding"</strong>" {describe_unwinding(@piece)}"</p>
   </section>
 }
@@ -36,21 +36,21 @@ view Stretch(rows: [Row], half_width: Int) {
   <rect x={-row_length / 2} y={half_width + 14} width={rows.size * row_length} height="6" rx="3"/>
 }
 
-fn describe_plan(piece: Piece, design: Design) -> Text {
-  passes = (piece.planned.size / design.plan.size).with_noun("pass", "passes")
-  cut = if piece.planned.size > most_planned_rows {
+fn describe_plan(piece: Piece) -> Text {
+  passes = piece.rows.count(row => row.place?.step == 0).with_noun("pass", "passes")
+  cut = if piece.planned().size > most_planned_rows {
     " The first {most_planned_rows} are shown."
   } else {
     ""
   }
 
-  "makes {passes}: {describe_rows(piece.planned)}.{cut}"
+  "makes {passes}: {describe_rows(piece.planned())}.{cut}"
 }
 
 fn describe_unwinding(piece: Piece) -> Text {
-  if piece.unwinding.is_empty() { return "isn't needed, since this plan undoes its own twist." }
-  summary = "takes {describe_rows(piece.unwinding)}."
-  if piece.straight_clashes == count_clashes(piece.unwinding) { return summary }
+  if piece.unwinding().is_empty() { return "isn't needed, since this plan undoes its own twist." }
+  summary = "takes {describe_rows(piece.unwinding())}."
+  if piece.straight_clashes == count_clashes(piece.unwinding()) { return summary }
   "{summary} Turning straight back would have {piece.straight_clashes}."
 }
 

@@ -2,7 +2,11 @@ import ./card { Stitch }
 
 fn row(number: Int) -> Row {
   turned = Stitch { yarn: :c4, lean: :rising }
-  Row { number, stitches: [turned, turned, Stitch { yarn: :g3, lean: :level }, turned], step: 0 }
+  Row {
+    number,
+    stitches: [turned, turned, Stitch { yarn: :g3, lean: :level }, turned],
+    place: none,
+  }
 }
 
 test "rows are strummed down and up by turns" {

@@ -37,7 +37,7 @@ pub fn make_up(seed: Int) -> Design {
   touch = pick(edit rng, Touch.all)
   Design {
     cards: card.with_mirror_image(half),
-    plan: make_up_plan(edit rng),
+    sections: [make_up_plan(edit rng)],
     twist_limit: 12,
     tempo: (if touch == :harp { 40 } else { 60 }) + 5 * rng.below(6),
     touch,

@@ -7,5 +7,5 @@ test "a made-up design has a sweet chord in each hole, and some twist to unwind"
     expect not chord.clashes(made.cards.map(card => card.threads[hole]))
   }
 
-  expect not Piece(made).unwinding.is_empty()
+  expect not Piece(made).unwinding().is_empty()
 }
