@@ -32,4 +32,16 @@ pub fn Piece.planned(self) -> List<Row> { @rows.filter(row => not row.unwinds())
 
 pub fn Piece.unwinding(self) -> List<Row> { @rows.filter(row => row.unwinds()) }
 
+// The rows of each pass and of each unwinding, in turn.
+pub fn Piece.stretches(self) -> List<List<Row>> {
+  var stretches = List<List<Row>>()
+  for at, row in @rows {
+    is_first = if row.place is some(place) { place.step == 0 } else { not @rows[at - 1].unwinds() }
+    if is_first { stretches.push([]) }
+    stretches[stretches.size - 1].push(row)
+  }
+
+  stretches
+}
+
 pub fn count_clashes(rows: [Row]) -> Int { rows.count(row => chord.clashes(row.yarns())) }

@@ -64,7 +64,7 @@ test "a plan has from one step to sixteen, and may need no unwinding" {
   tab.click("More steps")
   expect turns_of(tab, 0) == "ffffbbbbb"
   expect tab.texts(css(".score p.planned"))
-    == ["Your plan makes 16 passes: 144 rows, with no clashes. The first 64 are shown."]
+    == ["Your plan makes 16 passes: 144 rows, with no clashes."]
   for _ in 0..8 { tab.click("Fewer steps") }
   expect turns_of(tab, 0) == "f" and tab.is_disabled("Fewer steps")
 }

@@ -14,10 +14,10 @@ test "through a whole piece, the notes heard are the colors woven, as the score 
   tab.click("New belt")
   tab.click("Weave")
   wait(500ms)
-  for (part, rows) in [("planned", 32), ("unwinding", 16)] {
+  for (part, before, rows) in [("planned", 0, 32), ("unwinding", 32, 16)] {
     for row in 1..=rows {
       expect chords_heard().last() == newest_row(tab)
-      expect newest_row(tab) == yarns_in(tab, ".score .{part} .woven:nth-child({row})")
+      expect newest_row(tab) == yarns_in(tab, ".score .{part} #strip-{before + row}")
       if row == 16 and part == "unwinding" { expect twists(tab) == List.filled(14, "0") }
       wait(1s)
     }

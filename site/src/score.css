@@ -1,7 +1,20 @@
 .score { display: flex; flex-wrap: wrap; justify-content: center; gap: 0.25rem 2rem; padding: 0.5rem 1.25rem 1rem }
-svg { width: 100%; max-height: 10rem }
 p { margin: 0; color: var(--muted-foreground); font-size: 0.875rem }
 .planned { --part: var(--linen) }
 .unwinding { --part: var(--gold) }
 strong { color: var(--part) }
-rect { fill: var(--part) }
+
+/* A row has one length, however many there are and however wide the belt is. */
+.scroller { width: 100%; overflow-x: auto }
+.strip { --row: 1rem; display: flex; width: max-content; margin-inline: auto; padding-inline: 0.5rem }
+.rows { display: flex }
+.woven { width: var(--row) }
+.woven svg { display: block; width: 100%; height: auto; overflow: visible }
+
+.caption { display: flex; align-items: center; height: 1.5rem; margin-inline: 1px; border-top: 3px solid var(--part); color: var(--part); font-size: 0.8125rem; font-weight: 700 }
+.caption span { display: flex }
+
+/* A finger needs more room. */
+@media (pointer: coarse) {
+  .strip { --row: 1.5rem }
+}

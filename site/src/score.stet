@@ -1,56 +1,74 @@
-// Shows the whole piece at once, so that the effect of a change is seen before it's woven.
+// Shows the whole piece as a strip, so that the effect of a change is seen before it's woven.
+import icons { Icon }
 import ./cloth { Stitches, lane_width, row_length }
-import ./design { Design }
+import ./design { Design, letter }
 import ./loom { Row }
 import ./piece { Piece, count_clashes }
 
-// A long piece is cut short here. Any plan's colors repeat after four passes, so none are missed.
-const most_planned_rows = 64
-
 pub view Score(design: Design) {
   live piece = Piece(design)
-  live planned = @piece.planned()[..min(@piece.planned().size, most_planned_rows)].list()
-  live length = (@planned.size + @piece.unwinding().size + 3) * row_length
-  live half_width = design.cards.size * lane_width / 2
 
   <section class="score" aria-label="The whole piece">
-    <svg
-      viewBox="{-row_length} {-@half_width - 24} {@length} {2 * @half_width + 48}"
-      role="img"
-      aria-label="The belt that this design weaves"
-    >
-      <g class="planned"><Stretch rows={@planned} half_width={@half_width}/></g>
-      <g class="unwinding" transform="translate({(@planned.size + 2) * row_length} 0)">
-        <Stretch rows={@piece.unwinding()} half_width={@half_width}/>
-      </g>
-    </svg>
+    <div class="scroller">
+      <div class="strip" role="group" aria-label="The belt that this design weaves">
+        for at, rows in @piece.stretches() key at {
+          <div class="stretch {if rows[0].unwinds() { "unwinding" } else { "planned" }}">
+            <div class="rows">
+              for row in rows { <StripRow row={row}/> }
+            </div>
+            <Caption first={rows[0]}/>
+          </div>
+        }
+      </div>
+    </div>
     <p class="planned"><strong>"Your plan"</strong>" {describe_plan(@piece)}"</p>
-    <p class="unwinding"><strong>"The unwinding"</strong>" {describe_unwinding(@piece)}"</p>
+    <UnwindingTotals piece={@piece}/>
   </section>
 }
 
-view Stretch(rows: [Row], half_width: Int) {
-  for at, row in rows key at {
-    <g class="woven" transform="translate({at * row_length} 0)"><Stitches row={row}/></g>
-  }
-  <rect x={-row_length / 2} y={half_width + 14} width={rows.size * row_length} height="6" rx="3"/>
+view StripRow(row: Row) {
+  live half_width = row.stitches.size * lane_width / 2
+
+  <div class="woven" id="strip-{row.number}">
+    <svg viewBox="{-row_length / 2} {-@half_width - 24} {row_length} {2 * @half_width + 36}">
+      <Stitches row={row}/>
+    </svg>
+  </div>
+}
+
+view Caption(first: Row) {
+  <div class="caption">
+    if first.place is some(place) {
+      {letter(place.section)}
+    } else {
+      <span role="img" aria-label="Unwinding"><Icon name={icons.rotate_ccw}/></span>
+    }
+  </div>
+}
+
+view UnwindingTotals(piece: Piece) {
+  live count = piece.stretches().count(rows => rows[0].unwinds())
+
+  <p class="unwinding">
+    if @count == 0 {
+      <strong>"The unwinding"</strong>" isn't needed, since this plan undoes its own twist."
+    } else if @count == 1 {
+      <strong>"The unwinding"</strong>" takes {describe_unwinding(piece)}"
+    } else {
+      <strong>"The {@count} unwindings"</strong>" take {describe_unwinding(piece)}"
+    }
+  </p>
 }
 
 fn describe_plan(piece: Piece) -> Text {
   passes = piece.rows.count(row => row.place?.step == 0).with_noun("pass", "passes")
-  cut = if piece.planned().size > most_planned_rows {
-    " The first {most_planned_rows} are shown."
-  } else {
-    ""
-  }
-
-  "makes {passes}: {describe_rows(piece.planned())}.{cut}"
+  "makes {passes}: {describe_rows(piece.planned())}."
 }
 
 fn describe_unwinding(piece: Piece) -> Text {
-  if piece.unwinding().is_empty() { return "isn't needed, since this plan undoes its own twist." }
-  summary = "takes {describe_rows(piece.unwinding())}."
-  if piece.straight_clashes == count_clashes(piece.unwinding()) { return summary }
+  rows = piece.unwinding()
+  summary = "{describe_rows(rows)}."
+  if piece.straight_clashes == count_clashes(rows) { return summary }
   "{summary} Turning straight back would have {piece.straight_clashes}."
 }
 

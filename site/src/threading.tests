@@ -18,7 +18,7 @@ test "a yarn is heard as it's threaded, and woven from the next row on" {
   tab.click(cell(1, 2))
   expect Speaker.play.calls.map(call => call.args.plucks[0].yarn) == [:d3, :d3, :d3]
   expect newest_row(tab) == before and twists(tab)[2] == "+4"
-  expect yarns_in(tab, ".score .planned .woven:nth-child(1)")[2] == :d3
+  expect yarns_in(tab, "#strip-1")[2] == :d3
   tab.click("One row")
   expect newest_row(tab)[2] == :d3 and Speaker.play.calls[3].args.plucks[2].yarn == :d3
 }
