@@ -43,7 +43,7 @@ view Page() {
       </div>
       <Controls/>
     </section>
-    <div class="panel"><Score design={workshop.design}/></div>
+    <div class="panel"><Score design={workshop.design} mark={workshop.loom.mark}/></div>
     <div class="editors"><Threading/><Planning/></div>
     <tooltips.Tooltips/>
     <toasts.ToastList/>

@@ -46,6 +46,11 @@ pub data Design {
 
 pub fn Design.plan_of(self, entry: Int) -> read Plan { @sections[@order[entry]] }
 
+// Whether the two differ in nothing but how their rows are played.
+pub fn Design.weaves_like(self, other: Design) -> Bool {
+  Design { ..self, tempo: other.tempo, touch: other.touch } == other
+}
+
 // The twist that one pass through the plan adds to each card of a group.
 pub fn twist_per_pass(plan: Plan, group: Group) -> Int { plan.sum(step => step[group].twist) }
 

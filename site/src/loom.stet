@@ -29,6 +29,8 @@ pub type Loom {
   pub readonly next_step: Int = 0,
   // What's left of the unwinding passage. It's empty while the plan is being followed.
   pub readonly unwinding: List<Move> = [],
+  // The number that the newest row has in the design's piece, if it's known to be one of those.
+  pub readonly mark: Int? = none,
 }
   claim @tallies.size == @design.cards.size
   claim 0 <= @next_entry < @design.order.size
@@ -145,6 +147,10 @@ pub fn Loom.weave(edit self) -> Row {
     (@unwinding.size > 0) == (ends_entry and must_unwind(@tallies, @design, @next_entry))
   }
 
+  // The mark goes to the first row when the piece begins, and on by one at any other time.
+  claim @mark
+    == if old @is_at_beginning() { some(1) } else { (old @mark).map(number => number + 1) }
+
   // A passage is woven to its end, and its last row leaves every card with no twist.
   claim if old @unwinding.size > 0 { @unwinding == (old @unwinding)[1..] }
   claim if old @unwinding.size == 1 {
@@ -158,6 +164,7 @@ pub fn Loom.weave(edit self) -> Row {
 
   claim if old @unwinding.size == 0 { @clashes_ahead() <= @clashes_straight_back() }
 
+  mark = if @is_at_beginning() { some(1) } else { @mark.map(number => number + 1) }
   turns = @next_move()
   tallies = List.filled_by(turns.size, at => @tallies[at].after(turns[at]))
   stitches =
@@ -167,6 +174,7 @@ pub fn Loom.weave(edit self) -> Row {
   row = Row { number: @rows_woven + 1, stitches, place }
   @tallies = tallies
   @rows_woven = row.number
+  @mark = mark
   if @belt.size >= rows_kept { _ = @belt.remove(0) }
   @belt.push(row)
 
@@ -197,12 +205,13 @@ pub fn Loom.unwind(edit self) {
   claim is_unwinding(@unwinding, twists_of(@tallies))
   claim @tallies == old @tallies and @belt == old @belt and @design == old @design
   claim @next_entry == old @next_entry and @next_step == 0
-  claim if old @unwinding.size > 0 { identical(self, old self) }
+  claim if old @unwinding.size > 0 { identical(self, old self) } else { @mark is none }
   claim if old @unwinding.size == 0 { @clashes_ahead() <= @clashes_straight_back() }
 
   if not @unwinding.is_empty() { return }
   @unwinding = composer.compose(@design.cards, twists_of(@tallies))
   @next_step = 0
+  @mark = none
 }
 
 // Carries on weaving with a changed design, which has the same number of cards.
@@ -240,6 +249,9 @@ pub fn Loom.revise(edit self, take design: Design) {
     @clashes_ahead() <= @clashes_straight_back()
   }
 
+  claim @mark == if @design.weaves_like(old @design) { old @mark } else { none }
+
+  if not design.weaves_like(@design) { @mark = none }
   is_rethreaded = design.cards.map(card => card.threads) != @design.cards.map(card => card.threads)
   @design = design
   if @next_entry >= @design.order.size {

@@ -1,6 +1,9 @@
-import ./card { Card }
+import random { Rng }
+import ./card { Card, Turn }
 import ./chord
+import ./design { Plan }
 import ./notation
+import ./piece { Piece }
 
 // The first card gains two quarter turns in each pass, and the second loses one.
 const drifting = Design {
@@ -120,4 +123,95 @@ test "an entry that's changed carries on from the same step of its new section" 
   var loom = revised(aba, 4, song("_fr-bb-rr-rr.AAA.4"))
   expect loom.weave().place == Place { entry: 1, section: 0, step: 1 }
   expect loom.twists() == [5, -2]
+}
+
+// It's kept small, so that limits are met and twists cancel often.
+fn small_design(edit rng: Rng) -> Design {
+  var sections = List<Plan>()
+  for _ in 0..1 + rng.below(3) {
+    sections.push(List.filled_by(1 + rng.below(3), _ => {
+      [Turn.all[rng.below(3)], :rest, Turn.all[rng.below(3)], :rest]
+    }))
+  }
+
+  order = List.filled_by(1 + rng.below(4), _ => Section(rng.below(sections.size)))
+  Design { cards: drifting.cards, sections, order, twist_limit: 1 + rng.below(5) }
+}
+
+// The ticket's rules, with no loom. How a passage gets the cards home is left to the composer.
+data Model {
+  design: Design,
+  twists: List<Int> = [0, 0],
+  entry: Int = 0,
+  step: Int = 0,
+  is_unwinding: Bool = false,
+}
+
+fn Model.settle(edit self) {
+  order = copy @design.order
+  if @entry < order.size and @step >= @design.sections[order[@entry]].size {
+    @entry += 1
+    @step = 0
+  }
+
+  if @entry >= order.size {
+    @entry = 0
+    @step = 0
+  }
+
+  if @step > 0 { return }
+  if @twists.any(twist => twist.abs() >= @design.twist_limit) { @is_unwinding = true }
+  if order.size >= 2 and @entry == 0 and @twists != [0, 0] { @is_unwinding = true }
+}
+
+fn Model.expect_row(edit self, row: Row, loom: Loom) {
+  if @is_unwinding {
+    expect row.unwinds()
+    @twists = loom.twists()
+    @is_unwinding = @twists != [0, 0]
+    return
+  }
+
+  section = @design.order[@entry]
+  expect row.place == Place { entry: @entry, section, step: @step }
+  for at, card in @design.cards {
+    @twists[at] += @design.sections[section][@step][card.group].twist
+  }
+
+  expect loom.twists() == @twists
+  @step += 1
+  @settle()
+}
+
+test "whatever is edited, the loom does as the rules say, and its mark is never wrong" (seed: u32) {
+  var rng = random.new(seed)
+  first = small_design(edit rng)
+  var loom = Loom(first), model = Model { design: first }, has_begun = false
+  for _ in 0..120 {
+    match rng.below(12) {
+      0 => {
+        model.design = small_design(edit rng)
+        model.settle()
+        loom.revise(model.design)
+        has_begun = false
+      }
+      1 => if loom.is_twisted() {
+        model.is_unwinding = true
+        model.step = 0
+        loom.unwind()
+        has_begun = false
+      }
+      else => {
+        if model.entry == 0 and model.step == 0 and model.twists == [0, 0] { has_begun = true }
+        model.expect_row(loom.weave(), loom)
+        if has_begun { expect loom.mark is not none }
+      }
+    }
+
+    if loom.mark is some(number) {
+      (shown, newest) = (Piece(loom.design).rows[number - 1], loom.belt[loom.belt.size - 1])
+      expect shown.stitches == newest.stitches and shown.place == newest.place
+      expect woven(loom.design, number).twists() == loom.twists()
+    }
+  }
 }

@@ -48,3 +48,10 @@ pub fn stretches(tab: BrowserTab) -> List<Text> {
     "{caption} {tab.count(css("{stretch} .woven"))}"
   })
 }
+
+// The number of the strip's marked row.
+pub fn marked(tab: BrowserTab) -> Int? {
+  mark = css(".strip [aria-current='true']")
+  if tab.count(mark) == 0 { return none }
+  (try (try tab.attribute(mark, "id")).strip_prefix("strip-")).to_int()
+}

@@ -8,8 +8,12 @@ strong { color: var(--part) }
 .scroller { width: 100%; overflow-x: auto }
 .strip { --row: 1rem; display: flex; width: max-content; margin-inline: auto; padding-inline: 0.5rem }
 .rows { display: flex }
-.woven { width: var(--row) }
+.woven { position: relative; width: var(--row) }
 .woven svg { display: block; width: 100%; height: auto; overflow: visible }
+
+/* The mark is drawn over the stitches that reach in from the next row. */
+.woven[aria-current="true"] { z-index: 1 }
+.woven[aria-current="true"]::after { content: ""; position: absolute; inset: 1px -1px; border: 2px solid var(--gold); border-radius: 5px }
 
 .caption { display: flex; align-items: center; height: 1.5rem; margin-inline: 1px; border-top: 3px solid var(--part); color: var(--part); font-size: 0.8125rem; font-weight: 700 }
 .caption span { display: flex }

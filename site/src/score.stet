@@ -5,7 +5,8 @@ import ./design { Design, letter }
 import ./loom { Row }
 import ./piece { Piece, count_clashes }
 
-pub view Score(design: Design) {
+// `mark` is the number of the row that was last woven.
+pub view Score(design: Design, mark: Int?) {
   live piece = Piece(design)
 
   <section class="score" aria-label="The whole piece">
@@ -14,7 +15,7 @@ pub view Score(design: Design) {
         for at, rows in @piece.stretches() key at {
           <div class="stretch {if rows[0].unwinds() { "unwinding" } else { "planned" }}">
             <div class="rows">
-              for row in rows { <StripRow row={row}/> }
+              for row in rows { <StripRow row={row} is_marked={row.number == mark}/> }
             </div>
             <Caption first={rows[0]}/>
           </div>
@@ -26,10 +27,10 @@ pub view Score(design: Design) {
   </section>
 }
 
-view StripRow(row: Row) {
+view StripRow(row: Row, is_marked: Bool) {
   live half_width = row.stitches.size * lane_width / 2
 
-  <div class="woven" id="strip-{row.number}">
+  <div class="woven" id="strip-{row.number}" aria-current={is_marked}>
     <svg viewBox="{-row_length / 2} {-@half_width - 24} {row_length} {2 * @half_width + 36}">
       <Stitches row={row}/>
     </svg>

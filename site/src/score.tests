@@ -1,5 +1,5 @@
 import test_tabs { css, open_tab }
-import ./reading { Listener, aba_link, long_link, old_link, stretches, yarns_in }
+import ./reading { Listener, aba_link, long_link, marked, old_link, stretches, yarns_in }
 import ./speaker { Speaker }
 
 with test_tabs, Speaker = Listener {}
@@ -49,4 +49,29 @@ test "a stitch is the same size in a tiny piece, a long one and a wide one" {
     expect 26.0 < stitch.width < 30.0
     expect not tab.overflows_horizontally(css("html"))
   }
+}
+
+test "the row last woven is marked, through the unwindings and round again" {
+  tab = open_tab(aba_link)
+  expect marked(tab) == 1
+  tab.click("New belt")
+  expect marked(tab) is none
+  for row in 1..=17 {
+    tab.click("One row")
+    expect marked(tab) == if row <= 15 { row } else { row - 15 }
+  }
+}
+
+test "after an edit there's no mark until the piece begins, but a change of touch keeps it" {
+  tab = open_tab(aba_link)
+  tab.click("Harp")
+  expect marked(tab) == 1
+  tab.type("Twist limit", "24")
+  for _ in 2..=15 {
+    expect marked(tab) is none
+    tab.click("One row")
+  }
+
+  tab.click("One row")
+  expect marked(tab) == 1
 }
