@@ -16,8 +16,9 @@ import ./speaker { Speaker, WebAudio }
 
 with Speaker = WebAudio {}
 
-// Every row is strummed as it's woven, apart from a new belt's head start and the score's preview.
-claim never uses Loom.weave except [player.weave_aloud, workshop.with_head_start, Piece.new]
+// Every row is strummed as it's woven, apart from the strip's preview, and the rows that a new belt
+// arrives with: its head start, or those before the row that was chosen.
+claim never uses Loom.weave except [player.weave_aloud, workshop.woven_in_silence, Piece.new]
 
 // Apart from a yarn that's tried out, nothing but a row's strum is sent to the speaker.
 claim never uses Speaker.play except [player.sound, player.try_out]
@@ -43,7 +44,13 @@ view Page() {
       </div>
       <Controls/>
     </section>
-    <div class="panel"><Score design={workshop.design} mark={workshop.loom.mark}/></div>
+    <div class="panel">
+      <Score
+        design={workshop.design}
+        mark={workshop.loom.mark}
+        on.choose={player.play_from(value)}
+      />
+    </div>
     <div class="editors"><Threading/><Planning/></div>
     <tooltips.Tooltips/>
     <toasts.ToastList/>

@@ -13,11 +13,15 @@ const in_hand = -1
 
 pub var is_playing = false
 
+// Goes up when a row of the strip is chosen, so that it doesn't have to wait for the old beat.
+var jumps = 0
+
 live beat = 1m / workshop.design.tempo
 pub live stroke_seconds = @beat.float_seconds() * workshop.design.touch.spread
 
 task keep_time {
   run while @is_playing
+  restart on @jumps
 
   var due = Clock.monotonic()
   loop {
@@ -40,6 +44,12 @@ pub fn weave_one_row() {
 
 pub fn unwind() {
   workshop.unwind()
+  @is_playing = true
+}
+
+pub fn play_from(number: Int) {
+  workshop.skip_to(number)
+  @jumps += 1
   @is_playing = true
 }
 

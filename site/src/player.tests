@@ -1,12 +1,7 @@
 import test_tabs { css, open_tab, wait }
-import ./reading { Listener, belt_name, newest_row, twists, yarns_in }
-import ./yarn { Yarn }
+import ./reading { Listener, belt_name, chords_heard, newest_row, twists, yarns_in }
 
 with test_tabs, Speaker = Listener {}
-
-fn chords_heard() -> List<List<Yarn>> {
-  Speaker.play.calls.map(call => call.args.plucks.map(pluck => pluck.yarn))
-}
 
 test "through a whole piece, the notes heard are the colors woven, as the score foretold" {
   set_time_limit(120s)

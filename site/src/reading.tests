@@ -43,8 +43,12 @@ pub fn stretches(tab: BrowserTab) -> List<Text> {
   List.filled_by(tab.count(css(".stretch")), at => {
     stretch = ".stretch:nth-child({at + 1})"
     sign = css("{stretch}.unwinding .caption span")
-    caption =
-      if tab.count(sign) > 0 { tab.name_of(sign) } else { tab.texts(css("{stretch} .caption"))[0] }
+    caption = if tab.count(sign) > 0 {
+      tab.name_of(sign)
+    } else {
+      tab.texts(css("{stretch} .caption"))[0]
+    }
+
     "{caption} {tab.count(css("{stretch} .woven"))}"
   })
 }
@@ -54,4 +58,8 @@ pub fn marked(tab: BrowserTab) -> Int? {
   mark = css(".strip [aria-current='true']")
   if tab.count(mark) == 0 { return none }
   (try (try tab.attribute(mark, "id")).strip_prefix("strip-")).to_int()
+}
+
+pub fn chords_heard() -> List<List<Yarn>> {
+  Speaker.play.calls.map(call => call.args.plucks.map(pluck => pluck.yarn))
 }

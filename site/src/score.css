@@ -2,14 +2,19 @@
 p { margin: 0; color: var(--muted-foreground); font-size: 0.875rem }
 .planned { --part: var(--linen) }
 .unwinding { --part: var(--gold) }
+small { font-size: 0.875rem }
 strong { color: var(--part) }
 
 /* A row has one length, however many there are and however wide the belt is. */
 .scroller { width: 100%; overflow-x: auto }
 .strip { --row: 1rem; display: flex; width: max-content; margin-inline: auto; padding-inline: 0.5rem }
 .rows { display: flex }
-.woven { position: relative; width: var(--row) }
-.woven svg { display: block; width: 100%; height: auto; overflow: visible }
+.woven { position: relative; display: block; width: var(--row); min-width: 0; height: auto; min-height: 0; padding: 0; border: 0; border-radius: 5px }
+.woven:hover { z-index: 1; filter: brightness(1.3) }
+.woven:focus-visible { z-index: 2; outline: 2px solid white; outline-offset: -2px }
+
+/* Stitches reach into the rows on either side, and mustn't take a press that's meant for those. */
+.woven svg { display: block; width: 100%; height: auto; overflow: visible; pointer-events: none }
 
 /* The mark is drawn over the stitches that reach in from the next row. */
 .woven[aria-current="true"] { z-index: 1 }

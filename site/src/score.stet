@@ -1,21 +1,47 @@
 // Shows the whole piece as a strip, so that the effect of a change is seen before it's woven.
 import icons { Icon }
+import widgets/list_keys
 import ./cloth { Stitches, lane_width, row_length }
 import ./design { Design, letter }
 import ./loom { Row }
 import ./piece { Piece, count_clashes }
 
-// `mark` is the number of the row that was last woven.
-pub view Score(design: Design, mark: Int?) {
+// `mark` is the number of the row that was last woven, and `on.choose` is given a row's number.
+pub view Score(design: Design, mark: Int?, on.choose: Int) {
   live piece = Piece(design)
+
+  // The strip is one stop for the Tab key, and the arrows move along it.
+  var visited = 1
+  live tab_stop = min(@visited, @piece.rows.size)
+
+  fn move_focus(event: KeyEvent) {
+    if event.alt or event.meta { return }
+    move = list_keys.move_for(event.key, :row) else return
+    to = list_keys.item_after(move, @tab_stop - 1, @piece.rows.size, :stop, _ => true) else return
+    event.prevent_default()
+    Window.focus("strip-{to + 1}")
+  }
 
   <section class="score" aria-label="The whole piece">
     <div class="scroller">
-      <div class="strip" role="group" aria-label="The belt that this design weaves">
+      <div
+        class="strip"
+        role="group"
+        aria-label="The belt that this design weaves"
+        on.keydown={move_focus(event)}
+      >
         for at, rows in @piece.stretches() key at {
           <div class="stretch {if rows[0].unwinds() { "unwinding" } else { "planned" }}">
             <div class="rows">
-              for row in rows { <StripRow row={row} is_marked={row.number == mark}/> }
+              for row in rows {
+                <StripRow
+                  row={row}
+                  aria-current={row.number == mark}
+                  tabindex={if row.number == @tab_stop { 0 } else { -1 }}
+                  on.focus={@visited = row.number}
+                  on.click={on.choose(row.number)}
+                />
+              }
             </div>
             <Caption first={rows[0]}/>
           </div>
@@ -24,17 +50,24 @@ pub view Score(design: Design, mark: Int?) {
     </div>
     <p class="planned"><strong>"Your plan"</strong>" {describe_plan(@piece)}"</p>
     <UnwindingTotals piece={@piece}/>
+    <small class="muted">"Press any row to play from there."</small>
   </section>
 }
 
-view StripRow(row: Row, is_marked: Bool) {
+view StripRow(row: Row, ...button) {
   live half_width = row.stitches.size * lane_width / 2
+  live part = if row.place is some(place) { "section {letter(place.section)}" } else { "unwinding" }
 
-  <div class="woven" id="strip-{row.number}" aria-current={is_marked}>
+  <button
+    class="plain woven"
+    id="strip-{row.number}"
+    aria-label="Play from row {row.number}, {@part}"
+    ...
+  >
     <svg viewBox="{-row_length / 2} {-@half_width - 24} {row_length} {2 * @half_width + 36}">
       <Stitches row={row}/>
     </svg>
-  </div>
+  </button>
 }
 
 view Caption(first: Row) {

@@ -1,5 +1,8 @@
-import test_tabs { css, open_tab }
-import ./reading { Listener, aba_link, long_link, marked, old_link, stretches, yarns_in }
+import test_tabs { BrowserTab, css, open_blank_tab, open_tab, wait }
+import ./reading {
+  Listener, aba_link, belt_name, chords_heard, long_link, marked, newest_row, old_link, stretches,
+  twists, yarns_in,
+}
 import ./speaker { Speaker }
 
 with test_tabs, Speaker = Listener {}
@@ -74,4 +77,106 @@ test "after an edit there's no mark until the piece begins, but a change of touc
 
   tab.click("One row")
   expect marked(tab) == 1
+}
+
+fn counts(tab: BrowserTab) -> List<Text> { tab.texts(css(".warp .tally")) }
+
+test "choosing a row weaves those before it in silence, plays on from it, and saves nothing" {
+  tab = open_tab(aba_link)
+  tab.click("Play from row 11, section A")
+  expect chords_heard() == [[:g4, :d4]] and belt_name(tab) == "A belt of 11 rows"
+  expect counts(tab)[0] == "6 − 4 =" and twists(tab) == ["+2", "0"] and marked(tab) == 11
+  wait(800ms)
+  expect chords_heard() == [[:g4, :d4], [:a5, :d4]] and marked(tab) == 12
+  expect tab.stored_keys(:local) == [] and tab.address() == aba_link
+
+  // Undo's only step is the opening of the link.
+  tab.click("Undo")
+  expect twists(tab).size == 14 and tab.is_disabled("Undo")
+}
+
+test "a row inside an unwinding can be chosen, and that unwinding is finished" {
+  tab = open_tab(aba_link)
+  tab.click("Play from row 7, unwinding")
+  expect counts(tab)[0] == "4 − 2 =" and twists(tab)[0] == "+2"
+  wait(1600ms)
+  expect belt_name(tab) == "A belt of 9 rows" and twists(tab) == ["0", "0"]
+}
+
+test "a row that's chosen while the loom plays is heard at once, and gets a whole beat" {
+  tab = open_tab(aba_link)
+  tab.click("Weave")
+  wait(500ms)
+  tab.click(css("#strip-4"))
+  expect chords_heard()[1..] == [[:c3, :c5]]
+  wait(700ms)
+  expect chords_heard().size == 2
+  wait(100ms)
+  expect chords_heard()[2..] == [[:c3, :a3]]
+}
+
+test "every row gives the colors, notes and counts that weaving there from New belt does" {
+  set_time_limit(120s)
+  tab = open_tab(aba_link)
+  tab.click("New belt")
+  var woven = List<(List<Text>, Text)>()
+  for _ in 0..15 {
+    tab.click("One row")
+    woven.push((counts(tab), belt_name(tab)))
+  }
+
+  for row in reverse 1..=15 {
+    tab.press("u")
+    tab.click(css("#strip-{row}"))
+    expect Speaker.play.calls.last()?.args.plucks == Speaker.play.calls[row - 1].args.plucks
+    expect newest_row(tab) == chords_heard()[row - 1]
+    expect yarns_in(tab, "#strip-{row}") == chords_heard()[row - 1]
+    expect (counts(tab), belt_name(tab)) == woven[row - 1]
+  }
+}
+
+test "the keyboard reaches every row of a long piece, and plays none until it's chosen" {
+  set_time_limit(240s)
+  tab = open_tab(long_link)
+  tab.press_in("Tempo", "tab")
+  for row in 1..=408 {
+    expect tab.is_focused(css("#strip-{row}"))
+    tab.press("right")
+  }
+
+  tab.press("home")
+  expect tab.is_focused(css("#strip-1"))
+  tab.press("end")
+  for _ in 0..24 { tab.press("left") }
+  expect chords_heard().is_empty()
+  tab.press("enter")
+  expect chords_heard() == [[:c3]] and counts(tab) == ["24 − 0 ="] and twists(tab) == ["+24"]
+  expect tab.is_visible("Unwinding, with 24 rows to go.")
+}
+
+test "the strip keeps one stop for Tab when it shrinks" {
+  tab = open_tab(old_link)
+  tab.press_in(css("#strip-1"), "end")
+  tab.type("Twist limit", "3")
+  expect tab.attribute(css(".strip [tabindex='0']"), "id") == "strip-6"
+}
+
+test "on a phone, a swipe scrolls the strip and plays nothing, and a tap plays from that row" {
+  set_time_limit(120s)
+  tab = open_blank_tab()
+  tab.add_touch_screen()
+  tab.resize(360, 740)
+  tab.visit(long_link)
+  tab.finger_down(css(".score"), 250.0, 25.0)
+  tab.finger_move(css(".score"), 50.0, 25.0)
+  tab.finger_up()
+  expect tab.bounding_box(css("#strip-1")).x < 0.0 and chords_heard().is_empty()
+  expect tab.bounding_boxes(css(".strip .woven")).all(box => box.width >= 24.0)
+  for row in [1, 384, 408] {
+    tab.tap(css("#strip-{row}"))
+    expect marked(tab) == row
+
+    // The strip scrolls the next row to the same spot, where a quick tap would count as a double.
+    wait(600ms)
+  }
 }

@@ -29,8 +29,14 @@ fn saved_history() -> History<Design> {
 fn with_head_start(design: Design) -> Loom {
   claim result.design == design and result.rows_woven == 16
 
+  woven_in_silence(design, head_start_rows)
+}
+
+fn woven_in_silence(design: Design, rows: Size) -> Loom {
+  claim result.design == design and result.rows_woven == rows
+
   var fresh = Loom(design)
-  for row in 0..head_start_rows {
+  for row in 0..rows {
     invariant fresh.design == design and fresh.rows_woven == row
 
     _ = fresh.weave()
@@ -49,6 +55,9 @@ pub fn weave() -> Row {
 pub fn unwind() { @loom.unwind() }
 
 pub fn start_new_belt() { replace_loom(Loom(@design)) }
+
+// Starts a new belt, whose next row will be the piece's row of this number.
+pub fn skip_to(number: Int) { replace_loom(woven_in_silence(@loom.design, number - 1)) }
 
 fn replace_loom(take fresh: Loom) {
   @loom = fresh
