@@ -4,7 +4,6 @@
   align-items: center;
   gap: 3px;
   padding: 0 0 4px;
-  overflow-x: auto;
   color: var(--muted-foreground);
   font-size: 0.8125rem;
 }

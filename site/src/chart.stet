@@ -1,5 +1,6 @@
 // A grid of small buttons. It's one stop for the Tab key, and the arrows move about inside it.
 import widgets/list_keys
+import ./sideways { Sideways }
 
 pub data Cell { row: Int, column: Int }
 
@@ -31,26 +32,28 @@ pub view Chart(
     Window.focus("{id}-{to.row}-{to.column}")
   }
 
-  <div class="chart" id={id} role="group" aria-label={label} style.--columns={columns}>
-    <span></span>
-    for column in 0..columns { <small aria-hidden="true">"{column + 1}"</small> }
-    <span></span>
-    for row in 0..rows {
-      <div class="before">before(row)</div>
-      for column in 0..columns {
-        here = Cell { row, column }
-        <button
-          class="plain"
-          id="{id}-{row}-{column}"
-          tabindex={if here == @current { 0 } else { -1 }}
-          on.focus={@visited = here}
-          on.keydown={move_focus(event)}
-          on.click={on.pick(here)}
-        >
-          cell(row, column)
-        </button>
+  <Sideways id={id}>
+    <div class="chart" id={id} role="group" aria-label={label} style.--columns={columns}>
+      <span></span>
+      for column in 0..columns { <small aria-hidden="true">"{column + 1}"</small> }
+      <span></span>
+      for row in 0..rows {
+        <div class="before">before(row)</div>
+        for column in 0..columns {
+          here = Cell { row, column }
+          <button
+            class="plain"
+            id="{id}-{row}-{column}"
+            tabindex={if here == @current { 0 } else { -1 }}
+            on.focus={@visited = here}
+            on.keydown={move_focus(event)}
+            on.click={on.pick(here)}
+          >
+            cell(row, column)
+          </button>
+        }
+        <div class="after">after(row)</div>
       }
-      <div class="after">after(row)</div>
-    }
-  </div>
+    </div>
+  </Sideways>
 }

@@ -1,4 +1,5 @@
-.score { display: flex; flex-wrap: wrap; justify-content: center; gap: 0.25rem 2rem; padding: 0.5rem 1.25rem 1rem }
+.score { display: grid; grid-template-columns: minmax(0, 1fr); gap: 0.25rem; padding: 0.5rem 1rem 1rem }
+.totals { display: flex; flex-wrap: wrap; justify-content: center; gap: 0.25rem 2rem; text-align: center }
 p { margin: 0; color: var(--muted-foreground); font-size: 0.875rem }
 .planned { --part: var(--linen) }
 .unwinding { --part: var(--gold) }
@@ -6,7 +7,6 @@ small { font-size: 0.875rem }
 strong { color: var(--part) }
 
 /* A row has one length, however many there are and however wide the belt is. */
-.scroller { width: 100%; overflow-x: auto }
 .strip { --row: 1rem; display: flex; width: max-content; margin-inline: auto; padding-inline: 0.5rem }
 .rows { display: flex }
 .woven { position: relative; display: block; width: var(--row); min-width: 0; height: auto; min-height: 0; padding: 0; border: 0; border-radius: 5px }
@@ -21,7 +21,7 @@ strong { color: var(--part) }
 .woven[aria-current="true"]::after { content: ""; position: absolute; inset: 1px -1px; border: 2px solid var(--gold); border-radius: 5px }
 
 .caption { display: flex; align-items: center; height: 1.5rem; margin-inline: 1px; border-top: 3px solid var(--part); color: var(--part); font-size: 0.8125rem; font-weight: 700 }
-.caption span { display: flex }
+.caption span { position: sticky; left: 1.25rem; display: flex }
 
 /* A finger needs more room. */
 @media (pointer: coarse) {

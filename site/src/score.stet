@@ -5,6 +5,7 @@ import ./cloth { Stitches, lane_width, row_length }
 import ./design { Design, letter }
 import ./loom { Row }
 import ./piece { Piece, count_clashes }
+import ./sideways { Sideways }
 
 // `mark` is the number of the row that was last woven, and `on.choose` is given a row's number.
 pub view Score(design: Design, mark: Int?, on.choose: Int) {
@@ -23,7 +24,7 @@ pub view Score(design: Design, mark: Int?, on.choose: Int) {
   }
 
   <section class="score" aria-label="The whole piece">
-    <div class="scroller">
+    <Sideways id="strip">
       <div
         class="strip"
         role="group"
@@ -47,10 +48,12 @@ pub view Score(design: Design, mark: Int?, on.choose: Int) {
           </div>
         }
       </div>
+    </Sideways>
+    <div class="totals">
+      <p class="planned"><strong>"Your plan"</strong>" {describe_plan(@piece)}"</p>
+      <UnwindingTotals piece={@piece}/>
+      <small class="muted">"Press any row to play from there."</small>
     </div>
-    <p class="planned"><strong>"Your plan"</strong>" {describe_plan(@piece)}"</p>
-    <UnwindingTotals piece={@piece}/>
-    <small class="muted">"Press any row to play from there."</small>
   </section>
 }
 
@@ -73,7 +76,7 @@ view StripRow(row: Row, ...button) {
 view Caption(first: Row) {
   <div class="caption">
     if first.place is some(place) {
-      {letter(place.section)}
+      <span>{letter(place.section)}</span>
     } else {
       <span role="img" aria-label="Unwinding"><Icon name={icons.rotate_ccw}/></span>
     }
