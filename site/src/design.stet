@@ -51,6 +51,12 @@ pub fn Design.weaves_like(self, other: Design) -> Bool {
   Design { ..self, tempo: other.tempo, touch: other.touch } == other
 }
 
+// Whether a section of the design before this one has the same letter here. Letters move only when
+// a section is removed or put back.
+pub fn Design.keeps_letter(self, section: Section, before: Design) -> Bool {
+  @sections.size == before.sections.size or @sections.get(section) == before.sections.get(section)
+}
+
 // The twist that one pass through the plan adds to each card of a group.
 pub fn twist_per_pass(plan: Plan, group: Group) -> Int { plan.sum(step => step[group].twist) }
 

@@ -1,6 +1,6 @@
 // The changes that a player can make to a design. One that would pass a limit does nothing.
 import ./card { Card, Group, Hole, Turn, group_count }
-import ./design { Design, Plan, max_cards, max_steps }
+import ./design { Design, Plan, Section, max_cards, max_sections, max_steps }
 import ./yarn { Yarn }
 
 pub type CardChange = thread(hole: Hole, yarn: Yarn) | flip | regroup
@@ -64,6 +64,29 @@ pub fn add_step(edit plan: Plan) {
 
 pub fn remove_step(edit plan: Plan) {
   if plan.size > 1 { plan = plan[..plan.size - 1].list() }
+}
+
+pub fn can_add_section(design: Design) -> Bool { design.sections.size < max_sections }
+
+// The new section is a copy of this one, and takes the next letter.
+pub fn add_section(edit design: Design, copied: Section) {
+  if can_add_section(design) { design.sections.push(copy design.sections[copied]) }
+}
+
+// The order can't be left empty.
+pub fn can_remove_section(design: Design, section: Section) -> Bool {
+  design.order.any(named => named != section)
+}
+
+// Its entries go with it, and each later section moves up a letter.
+pub fn remove_section(edit design: Design, section: Section) {
+  if not can_remove_section(design, section) { return }
+  kept = design.order.filter(named => named != section)
+  design = Design {
+    ..design,
+    sections: design.sections[..section] + design.sections[section + 1..],
+    order: kept.map(named => Section(if named > section { named - 1 } else { named })),
+  }
 }
 
 // A figure sets all of one group's turns at once.

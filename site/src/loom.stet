@@ -31,6 +31,8 @@ pub type Loom {
   pub readonly unwinding: List<Move> = [],
   // The number that the newest row has in the design's piece, if it's known to be one of those.
   pub readonly mark: Int? = none,
+  // The newest row's place, for as long as its section keeps that letter.
+  pub readonly sounding: Place? = none,
 }
   claim @tallies.size == @design.cards.size
   claim 0 <= @next_entry < @design.order.size
@@ -128,7 +130,7 @@ pub fn Loom.weave(edit self) -> Row {
 
   // The new row joins the belt. Earlier rows stay as they were until they're out of sight.
   claim @rows_woven == old @rows_woven + 1
-  claim @belt.last() == result
+  claim @belt.last() == result and @sounding == result.place
   claim @belt == (old @belt + [result])[max(old @belt.size + 1 - rows_kept, 0)..]
 
   // An entry's steps are taken in turn, and then the next entry's, and the order loops.
@@ -175,6 +177,7 @@ pub fn Loom.weave(edit self) -> Row {
   @tallies = tallies
   @rows_woven = row.number
   @mark = mark
+  @sounding = place
   if @belt.size >= rows_kept { _ = @belt.remove(0) }
   @belt.push(row)
 
@@ -252,6 +255,7 @@ pub fn Loom.revise(edit self, take design: Design) {
   claim @mark == if @design.weaves_like(old @design) { old @mark } else { none }
 
   if not design.weaves_like(@design) { @mark = none }
+  if @sounding is some(place) and not design.keeps_letter(place.section, @design) { @sounding = none }
   is_rethreaded = design.cards.map(card => card.threads) != @design.cards.map(card => card.threads)
   @design = design
   if @next_entry >= @design.order.size {

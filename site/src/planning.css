@@ -1,4 +1,7 @@
-.legend { --group: var(--linen); display: flex; align-items: center; gap: 1.25rem; height: 3.375rem; margin: 0; padding: 0; color: var(--muted-foreground) }
+.sections { display: flex; flex-wrap: wrap; align-items: center; justify-content: space-between; gap: 0.5rem 1rem }
+.sections :global([role="tab"]) { min-width: 2.5rem; justify-content: center; font-weight: 700 }
+
+.legend { --group: var(--linen); display: flex; align-items: center; gap: 1.25rem; margin: 0; padding: 0; color: var(--muted-foreground) }
 .legend li { display: flex; align-items: center; gap: 0.5rem; margin: 0 }
 .legend .turn { display: grid; place-items: center; width: 1.75rem; height: 1.875rem; border-radius: 6px }
 

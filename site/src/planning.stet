@@ -1,60 +1,109 @@
 // The editor for the plan, which has a row for each group of cards and a column for each step.
 import icons { Icon }
 import widgets/menus
+import widgets/tabs
 import ./card { Group, Turn, group_count, group_name }
 import ./chart { Chart }
-import ./design { max_steps, max_twist_limit, twist_per_pass }
+import ./design { Plan, Section, letter, max_steps, max_twist_limit, twist_per_pass }
 import ./edits { Figure }
 import ./workshop
 
-pub view Planning() {
-  live plan = workshop.design.sections[0]
+// Which section is shown is no part of the design. Undo may take away the one that was chosen.
+var chosen: Section = 0
+live shown: Section = min(@chosen, workshop.design.sections.size - 1)
+live plan = workshop.design.sections[@shown]
 
+fn change_plan(make_change: fn(edit Plan)) {
+  section = @shown
+  workshop.change(design => make_change(edit design.sections[section]))
+}
+
+fn add_section() {
+  copied = @shown
+  workshop.change(design => edits.add_section(edit design, copied))
+  @chosen = workshop.design.sections.size - 1
+}
+
+fn remove_section() {
+  section = @shown
+  workshop.change(design => edits.remove_section(edit design, section))
+}
+
+pub view Planning() {
   <section class="panel editor">
     <hgroup>
       <h2>"Plan the turns"</h2>
-      <p>"Each step weaves a row, and the plan loops. Press a square to change its turn."</p>
+      <p>"Each step of a section weaves a row. Press a square to change its turn."</p>
     </hgroup>
+    <SectionPicker/>
+    <tabs.Panel id="sections"><Steps/></tabs.Panel>
     <Legend/>
-    <Chart
-      id="plan"
-      label="Plan"
-      rows={group_count}
-      columns={@plan.size}
-      on.pick={workshop.change(
-        design => edits.cycle_turn(edit design.sections[0], value.column, value.row)
-      )}
-    >
-      view before(group) { <GroupMenu group={group}/> }
-      view cell(group, step) {
-        turns = @plan.get(step) else return
-        <TurnCell turn={turns[group]} group={group} step={step}/>
-      }
-      view after(group) {
-        <span class="gain">{card.signed(twist_per_pass(@plan, group))}</span>
-      }
-    </Chart>
     <p class="hint">
       "The number after each group is the twist that it gains in one pass. When a pass leaves any card at the twist limit or over it, the page composes a passage that unwinds them all."
     </p>
     <footer>
-      <button
-        class="small"
-        disabled={@plan.size == 1}
-        on.click={workshop.change(design => edits.remove_step(edit design.sections[0]))}
-      >
+      <button class="small" disabled={@plan.size == 1} on.click={change_plan(edits.remove_step)}>
         <Icon name={icons.minus}/>"Fewer steps"
       </button>
       <button
         class="small"
         disabled={@plan.size == max_steps}
-        on.click={workshop.change(design => edits.add_step(edit design.sections[0]))}
+        on.click={change_plan(edits.add_step)}
       >
         <Icon name={icons.plus}/>"More steps"
       </button>
       <LimitPicker/>
     </footer>
   </section>
+}
+
+view SectionPicker() {
+  <div class="sections">
+    <tabs.Tabs
+      id="sections"
+      aria-label="Sections"
+      items={List.filled_by(workshop.design.sections.size, at => Section(at))}
+      selected={@shown}
+      on.select={@chosen = value}
+    >
+      view label(section) { <span class="sr-only">"Section "</span>{letter(section)} }
+    </tabs.Tabs>
+    <div class="row" style.--gap="0.5rem">
+      <button
+        class="small"
+        disabled={not edits.can_add_section(workshop.design)}
+        on.click={add_section()}
+      >
+        <Icon name={icons.copy_plus}/>"Add a section"
+      </button>
+      <button
+        class="small"
+        disabled={not edits.can_remove_section(workshop.design, @shown)}
+        on.click={remove_section()}
+      >
+        <Icon name={icons.trash_2}/>"Remove section {letter(@shown)}"
+      </button>
+    </div>
+  </div>
+}
+
+view Steps() {
+  <Chart
+    id="plan"
+    label="Plan"
+    rows={group_count}
+    columns={@plan.size}
+    on.pick={change_plan(steps => edits.cycle_turn(edit steps, value.column, value.row))}
+  >
+    view before(group) { <GroupMenu group={group}/> }
+    view cell(group, step) {
+      turns = @plan.get(step) else return
+      <TurnCell turn={turns[group]} group={group} step={step}/>
+    }
+    view after(group) {
+      <span class="gain">{card.signed(twist_per_pass(@plan, group))}</span>
+    }
+  </Chart>
 }
 
 view Legend() {
@@ -77,7 +126,7 @@ view TurnCell(turn: Turn, group: Group, step: Int) {
   <span
     class="turn turn-{turn.name} group-{group}"
     class.unused={not workshop.design.has_cards_in(group)}
-    class.sounding={workshop.newest_step == step}
+    class.sounding={workshop.sounding?.section == @shown and workshop.sounding?.step == step}
     role="img"
     aria-label="Group {group_name(group)}, step {step + 1}: {turn.name}"
   >
@@ -93,9 +142,7 @@ view GroupMenu(group: Group) {
     }
     for figure in Figure.all {
       <menus.MenuItem
-        on.click={workshop.change(
-          design => edits.apply_figure(edit design.sections[0], group, figure)
-        )}
+        on.click={change_plan(steps => edits.apply_figure(edit steps, group, figure))}
       >
         {figure.label}
       </menus.MenuItem>

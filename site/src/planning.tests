@@ -1,5 +1,5 @@
 import test_tabs { BrowserTab, css, open_tab }
-import ./reading { Listener, twists }
+import ./reading { Listener, aba_link, old_link, stretches, twists }
 import ./speaker { Speaker }
 
 with test_tabs, Speaker = Listener {}
@@ -75,4 +75,62 @@ test "lowering the limit to the twist that a pass has left starts the unwinding"
   expect tab.is_visible("The tightest twist is 8 quarter turns.")
   tab.type("Twist limit", "8")
   expect tab.is_visible("Unwinding, with 8 rows to go.")
+}
+
+fn letters(tab: BrowserTab) -> List<Text> { tab.texts(css("[role='tab']")) }
+
+test "a new section copies the one shown, and is edited on its own, up to four" {
+  tab = open_tab(old_link)
+  expect letters(tab) == ["Section A"] and tab.is_disabled("Remove section A")
+  tab.click("Add a section")
+  expect turns_of(tab, 1) == "fbr" and tab.is_enabled("Remove section B")
+  tab.click("Fewer steps")
+  choose_figure(tab, "II", "Always back")
+  tab.click("Add a section")
+  expect turns_of(tab, 1) == "bb" and tab.texts(css(".gain"))[..2] == ["+2", "−2"]
+  tab.click("Section A")
+  tab.click("Add a section")
+  expect turns_of(tab, 1) == "fbr" and tab.is_disabled("Add a section")
+  expect letters(tab) == ["Section A", "Section B", "Section C", "Section D"]
+
+  // The new sections are unused, so the piece is as it was, and it can't do without A.
+  expect stretches(tab) == ["A 3", "A 3", "Unwinding 6"]
+  tab.click("Section A")
+  expect tab.is_disabled("Remove section A")
+}
+
+test "choosing which section is shown changes and saves nothing" {
+  tab = open_tab(aba_link)
+  tab.click("Section B")
+  expect turns_of(tab, 0) == "fr" and tab.stored_keys(:local) == []
+  tab.click("Undo")
+  expect twists(tab).size == 14 and turns_of(tab, 0) == "ffffbbbbffffffbb"
+}
+
+test "removing a section removes its entries and closes up the letters, and one Undo restores it" {
+  tab = open_tab(aba_link)
+  tab.click("Remove section A")
+  expect letters(tab) == ["Section A"] and turns_of(tab, 0) == "fr"
+  expect stretches(tab) == ["A 2", "A 2", "Unwinding 4"] and tab.is_disabled("Remove section A")
+  tab.click("Undo")
+  expect letters(tab) == ["Section A", "Section B"] and turns_of(tab, 0) == "fff"
+  expect stretches(tab) == ["A 3", "B 2", "Unwinding 4", "A 3", "Unwinding 3"]
+}
+
+test "the sounding step is lit only in its own section" {
+  tab = open_tab(aba_link)
+  tab.click("New belt")
+  for _ in 0..5 { tab.click("One row") }
+  expect tab.count(css(".sounding")) == 0
+  tab.click("Section B")
+  expect tab.count(css(".sounding")) == 4 and tab.count(css("#plan-0-1 .sounding")) == 1
+  tab.click("Add a section")
+  expect tab.count(css(".sounding")) == 0
+  tab.click("Section B")
+  tab.click(css("#plan-0-0"))
+  expect tab.count(css(".sounding")) == 4
+
+  // C takes over its letter, but not its light.
+  tab.click("Remove section B")
+  expect turns_of(tab, 0) == "fr" and tab.count(css(".sounding")) == 0
 }

@@ -10,7 +10,7 @@ const head_start_rows = 16
 
 pub var loom = with_head_start(keeping.saved else patterns.all[0].design)
 pub live design = @loom.design
-pub live newest_step = @loom.belt.last()?.place?.step
+pub live sounding = @loom.sounding
 pub live can_unwind = @loom.is_twisted() and @loom.unwinding.is_empty()
 
 var history = saved_history()
