@@ -4,6 +4,7 @@ import ./belt { Belt }
 import ./commands
 import ./controls { Controls }
 import ./loom { Loom }
+import ./ordering { Ordering }
 import ./piece { Piece }
 import ./score { Score }
 import ./threading { Threading }
@@ -51,6 +52,7 @@ view Page() {
         on.choose={player.play_from(value)}
       />
     </div>
+    <Ordering shown={planning.shown}/>
     <div class="editors"><Threading/><Planning/></div>
     <tooltips.Tooltips/>
     <toasts.ToastList/>

@@ -1,6 +1,7 @@
 .controls { display: flex; flex-wrap: wrap; align-items: center; gap: 0.5rem; padding: 0.75rem 1rem; border-top: 1px solid var(--seam) }
 .primary { min-width: 7rem }
 .doing { flex: 1 1 16rem; margin: 0 0.5rem; color: var(--muted-foreground) }
+.doing strong { color: var(--linen) }
 .doing.unwinding { color: var(--gold) }
 
 .tempo { display: grid; width: 8rem; margin-left: 0.5rem; color: var(--muted-foreground); font-size: 0.75rem; text-align: center }
@@ -11,4 +12,5 @@
   .controls { order: -1; border-top: 0 }
   .controls > button { flex: 1 1 40% }
   .doing { order: 1; margin: 0 }
+  .doing strong { display: block }
 }

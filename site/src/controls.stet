@@ -23,11 +23,23 @@ pub view Controls() {
       <Icon name={icons.scissors}/>"New belt"
     </button>
     <p class="doing" class.unwinding={not workshop.loom.unwinding.is_empty()}>
-      {describe(workshop.loom)}
+      <EntryBeingWoven/><span>{describe(workshop.loom)}</span>
     </p>
     <TouchPicker/>
     <TempoSlider/>
   </div>
+}
+
+view EntryBeingWoven() {
+  entries = workshop.design.order.size
+
+  if entries == 1 { return }
+  <strong>
+    match workshop.entry_being_woven {
+      some(entry) => "Entry {entry + 1} of {entries}. "
+      none => "Entry {workshop.loom.next_entry + 1} is next. "
+    }
+  </strong>
 }
 
 view TouchPicker() {

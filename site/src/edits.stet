@@ -1,6 +1,6 @@
 // The changes that a player can make to a design. One that would pass a limit does nothing.
 import ./card { Card, Group, Hole, Turn, group_count }
-import ./design { Design, Plan, Section, max_cards, max_sections, max_steps }
+import ./design { Design, Plan, Section, max_cards, max_entries, max_sections, max_steps }
 import ./yarn { Yarn }
 
 pub type CardChange = thread(hole: Hole, yarn: Yarn) | flip | regroup
@@ -87,6 +87,14 @@ pub fn remove_section(edit design: Design, section: Section) {
     sections: design.sections[..section] + design.sections[section + 1..],
     order: kept.map(named => Section(if named > section { named - 1 } else { named })),
   }
+}
+
+pub fn add_entry(edit design: Design, section: Section) {
+  if design.order.size < max_entries { design.order.push(section) }
+}
+
+pub fn remove_entry(edit design: Design, entry: Int) {
+  if design.order.size > 1 { _ = design.order.remove(entry) }
 }
 
 // A figure sets all of one group's turns at once.

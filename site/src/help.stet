@@ -19,10 +19,23 @@ pub view Help(on.close) {
         "A card's slant, S or Z, sets which way its stitches lean, and doesn't change its notes."
       </p>
       <p>
+        <strong>"Sections. "</strong>
+        "A design has up to four plans, lettered from A, such as a verse and a chorus. "
+        "The order lists up to eight entries, such as A A B A. "
+        "The loom weaves one pass of each in turn, carrying the twist over, and then loops. "
+        "Removing a section removes its entries too, so one that fills the order can't be removed."
+      </p>
+      <p>
         <strong>"Twist. "</strong>
         "A card that keeps turning one way twists the threads behind it. "
         "An unwinding passage turns each card separately, until every twist is exactly zero. "
-        "Its rows are underlined in gold, and after it the plan starts again."
+        "Its rows are underlined in gold. It comes when an entry ends at the twist limit or over it, "
+        "and before an order of two or more entries begins again."
+      </p>
+      <p>
+        <strong>"The strip. "</strong>
+        "Under the loom is the whole piece, with a frame round the row that was last woven. "
+        "Press any row to play from there, or Tab to the strip and use the arrow keys and Enter."
       </p>
       <p>
         <strong>"Clashes. "</strong>

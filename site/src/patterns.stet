@@ -39,6 +39,17 @@ pub const all: List<Pattern> = [
     ),
   },
   Pattern {
+    name: "Weaver's Song",
+    about: "Verse, chorus and bridge, in three sections",
+    design: symmetrical(
+      "c3g3a3f3z2-c5b4a3a3s1-e4d5c5f3s1-g3d4e5c5s1-c3g3e4a5s3-e5g3a3c4s3"
+        + ".ffffffff-ffffffff-ffffffff-rrrrrrrr"
+        + "_bbbbffff-bbbbffff-bbbbffff-rrrrrrrr"
+        + "_brbrbrbr-brbrbrbr-brbrbrbr-rrrrrrrr"
+        + ".ABABCB.24.85.roll"
+    ),
+  },
+  Pattern {
     name: "First Lesson",
     about: "Four cards and three notes, to build on",
     design: symmetrical(

@@ -10,7 +10,7 @@ import ./workshop
 
 // Which section is shown is no part of the design. Undo may take away the one that was chosen.
 var chosen: Section = 0
-live shown: Section = min(@chosen, workshop.design.sections.size - 1)
+pub live shown: Section = min(@chosen, workshop.design.sections.size - 1)
 live plan = workshop.design.sections[@shown]
 
 fn change_plan(make_change: fn(edit Plan)) {

@@ -18,7 +18,7 @@ strong { color: var(--part) }
 
 /* The mark is drawn over the stitches that reach in from the next row. */
 .woven[aria-current="true"] { z-index: 1 }
-.woven[aria-current="true"]::after { content: ""; position: absolute; inset: 1px -1px; border: 2px solid var(--gold); border-radius: 5px }
+.woven[aria-current="true"]::after { content: ""; position: absolute; inset: 1px -1px; border: 2px solid var(--gold); border-radius: 5px; box-shadow: 0 0 0 1px var(--panel), inset 0 0 0 1px var(--panel) }
 
 .caption { display: flex; align-items: center; height: 1.5rem; margin-inline: 1px; border-top: 3px solid var(--part); color: var(--part); font-size: 0.8125rem; font-weight: 700 }
 .caption span { position: sticky; left: 1.25rem; display: flex }

@@ -13,6 +13,7 @@ pub view Sideways(id: Literal, children: view()) {
     <div class="more left" aria-hidden="true">
       <button
         class="plain"
+        aria-label="Scroll left"
         tabindex="-1"
         on.click={Window.scroll("{id}-box", @scrolled - stride, 0)}
       >
@@ -23,6 +24,7 @@ pub view Sideways(id: Literal, children: view()) {
     <div class="more right" aria-hidden="true">
       <button
         class="plain"
+        aria-label="Scroll right"
         tabindex="-1"
         on.click={Window.scroll("{id}-box", @scrolled + stride, 0)}
       >

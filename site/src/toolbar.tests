@@ -1,5 +1,5 @@
 import test_tabs { css, open_tab }
-import ./reading { Listener, newest_row, twists }
+import ./reading { Listener, newest_row, stretches, twists }
 import ./speaker { Speaker }
 
 with test_tabs, Speaker = Listener {}
@@ -44,4 +44,14 @@ test "a change that's made twice is undone once, and Undo unpicks no weaving" {
   tab.click("Undo")
   expect tab.texts(css("#threading-1-0")) == ["F3"] and tab.is_disabled("Undo")
   expect newest_row(tab)[0] == :e4 and twists(tab)[0] == "+9"
+}
+
+test "one pattern shows sections off, and the help explains them" {
+  tab = open_tab("/")
+  tab.click("Patterns")
+  tab.click("Weaver's Song")
+  expect stretches(tab) == ["A 8", "B 8", "A 8", "B 8", "C 8", "B 8", "Unwinding 12"]
+  expect tab.count(css(".score .clash")) == 0
+  tab.click("How it works")
+  expect tab.has_text(css("dialog"), "The order lists up to eight entries")
 }

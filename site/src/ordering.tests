@@ -1,0 +1,145 @@
+import test_tabs { BrowserTab, css, open_blank_tab, open_tab, wait }
+import ./reading { Listener, aba_link, belt_name, newest_row, old_link, stretches, twists }
+import ./speaker { Speaker }
+
+with test_tabs, Speaker = Listener {}
+
+fn order_of(tab: BrowserTab) -> Text {
+  List
+    .filled_by(tab.count(css(".ordering li")), at => {
+      letter(tab.value("Entry {at + 1}").to_int() else panic("that's no section"))
+    })
+    .join("")
+}
+
+// The number of the entry that's lit.
+fn being_woven(tab: BrowserTab) -> Text {
+  lit = css(".ordering [aria-current='true'] select")
+  if tab.count(lit) == 0 { "none" } else { tab.name_of(lit) }
+}
+
+fn after_rows(link: Str, rows: Int) -> BrowserTab {
+  tab = open_tab(link)
+  tab.click("New belt")
+  weave(tab, rows)
+  tab
+}
+
+fn weave(tab: BrowserTab, rows: Int) {
+  for _ in 0..rows { tab.click("One row") }
+}
+
+test "an order has from one entry to eight, and any can be changed or removed" {
+  tab = open_tab(old_link)
+  expect order_of(tab) == "A" and tab.is_disabled("Remove entry 1")
+  tab.click("Add a section")
+  for _ in 0..7 { tab.click("Add an entry") }
+  expect order_of(tab) == "ABBBBBBB" and tab.is_disabled("Add an entry")
+  tab.type("Entry 3", "A")
+  tab.click("Remove entry 1")
+  expect order_of(tab) == "BABBBBB"
+  for order in ["ABABBBBB", "ABBBBBBB", "ABBBBBB"] {
+    tab.click("Undo")
+    expect order_of(tab) == order
+  }
+
+  tab.click("Redo")
+  expect order_of(tab) == "ABBBBBBB"
+}
+
+test "sections and an order that were built by hand outlast a reload, and go in a link" {
+  tab = open_tab(old_link)
+  tab.click("Add a section")
+  tab.click("Fewer steps")
+  for square in ["0-1", "0-1", "1-0"] { tab.click(css("#plan-{square}")) }
+  for _ in 0..2 { tab.click("Add an entry") }
+  tab.type("Entry 3", "A")
+  tab.reload()
+  tab.click("Share")
+  link = "/#{(tab.copied() else "").cut('#').1 else ""}"
+  expect link == aba_link
+  for page in [tab, open_tab(link, browser: "friend")] {
+    expect order_of(page) == "ABA"
+    expect stretches(page) == ["A 3", "B 2", "Unwinding 4", "A 3", "Unwinding 3"]
+  }
+
+  tab.click("Undo")
+  expect order_of(tab) == "ABB"
+}
+
+test "old saved designs open as section A alone, including those that Undo reaches" {
+  (older, newer) = ("c3e4g4a5s1.f-f-f-f.2.80.roll", old_link[2..])
+  tab = open_blank_tab()
+  tab.store(:local, "card-woven-chords.design", "\"{newer}\"")
+  tab.store(:local, "card-woven-chords.recent", "\{\"texts\":[\"{older}\",\"{newer}\"]}")
+  tab.visit("/")
+  expect order_of(tab) == "A" and stretches(tab) == ["A 3", "A 3", "Unwinding 6"]
+  tab.click("Undo")
+  expect order_of(tab) == "A" and stretches(tab) == ["A 1", "A 1", "Unwinding 2"]
+}
+
+test "a link with a bad order is refused like any damaged one" {
+  tab = open_tab(aba_link.replace("ABA", each("", "ABABABABA", "ABC")))
+  expect tab.is_visible("That link's design is damaged, so it wasn't opened.")
+  expect twists(tab).size == 14
+}
+
+test "the entry that's being woven is shown, and none is in an unwinding" {
+  tab = after_rows(aba_link, 0)
+  expect being_woven(tab) == "none"
+  for (rows, lit, words) in [
+    (3, "Entry 1", "Entry 1 of 3."),
+    (2, "Entry 2", "Entry 2 of 3."),
+    (4, "none", "Entry 3 is next."),
+    (3, "Entry 3", "Entry 3 of 3."),
+    (3, "none", "Entry 1 is next."),
+    (1, "Entry 1", "Entry 1 of 3."),
+  ] {
+    for _ in 0..rows {
+      weave(tab, 1)
+      expect being_woven(tab) == lit and tab.texts(css(".doing strong")) == [words]
+    }
+  }
+
+  tab.click(css("#strip-11"))
+  expect being_woven(tab) == "Entry 3"
+}
+
+test "adding a second entry between passes unwinds, and then the first entry follows" {
+  tab = after_rows(old_link, 3)
+  tab.click("Add an entry")
+  expect twists(tab) == ["+3", "0"] and tab.is_visible("Unwinding, with 3 rows to go.")
+  weave(tab, 4)
+  expect being_woven(tab) == "Entry 1" and twists(tab) == ["+1", "+1"]
+}
+
+test "after Unwind now, the entry that was broken off starts again" {
+  tab = after_rows(aba_link, 4)
+  tab.click("Unwind now")
+  wait(2500ms)
+  expect belt_name(tab) == "A belt of 8 rows" and twists(tab) == ["0", "0"]
+  weave(tab, 1)
+  expect newest_row(tab) == [:e4, :c5] and twists(tab) == ["+1", "−1"]
+  expect being_woven(tab) == "Entry 2"
+}
+
+test "removing the step that's due ends its entry, and the unwinding and the next entry follow" {
+  tab = after_rows(aba_link, 4)
+  tab.click("Section B")
+  tab.click("Fewer steps")
+  expect tab.is_visible("Unwinding, with 4 rows to go.")
+  weave(tab, 5)
+  expect being_woven(tab) == "Entry 3" and newest_row(tab) == [:e4, :g3]
+}
+
+test "removing the entry that's being woven ends the order, and Undo leaves the belt as it is" {
+  tab = after_rows(aba_link, 10)
+  tab.click("Remove entry 3")
+  expect tab.texts(css(".doing")) == ["Entry 1 is next. Unwinding, with 1 row to go."]
+  weave(tab, 1)
+  expect newest_row(tab) == [:c3, :d4]
+  weave(tab, 1)
+  tab.click("Undo")
+  expect order_of(tab) == "ABA" and being_woven(tab) == "Entry 1"
+  expect belt_name(tab) == "A belt of 12 rows" and twists(tab) == ["+1", "+1"]
+}
