@@ -149,6 +149,11 @@ pub fn Loom.weave(edit self) -> Row {
     (@unwinding.size > 0) == (ends_entry and must_unwind(@tallies, @design, @next_entry))
   }
 
+  // However it got here, a longer order's first row is woven from cards with no twist.
+  claim if @design.order.size > 1 and result.place?.entry == 0 and result.place?.step == 0 {
+    every tally in old @tallies { tally.forward == tally.back }
+  }
+
   // The mark goes to the first row when the piece begins, and on by one at any other time.
   claim @mark
     == if old @is_at_beginning() { some(1) } else { (old @mark).map(number => number + 1) }
@@ -194,6 +199,17 @@ pub fn Loom.weave(edit self) -> Row {
   }
 
   row
+}
+
+// The loom after New belt, and then this many presses of One row.
+pub spec fn after_rows(design: Design, rows: Int) -> Loom {
+  if rows <= 0 { Loom(design) } else { after_one_row(after_rows(design, rows - 1)) }
+}
+
+// Only claims use this, since a spec function can't call one that edits its argument.
+fn after_one_row(take loom: Loom) -> Loom {
+  _ = loom.weave()
+  loom
 }
 
 // It's empty if the entry may begin with these twists.
@@ -255,7 +271,10 @@ pub fn Loom.revise(edit self, take design: Design) {
   claim @mark == if @design.weaves_like(old @design) { old @mark } else { none }
 
   if not design.weaves_like(@design) { @mark = none }
-  if @sounding is some(place) and not design.keeps_letter(place.section, @design) { @sounding = none }
+  if @sounding is some(place) and not design.keeps_letter(place.section, @design) {
+    @sounding = none
+  }
+
   is_rethreaded = design.cards.map(card => card.threads) != @design.cards.map(card => card.threads)
   @design = design
   if @next_entry >= @design.order.size {

@@ -1,7 +1,7 @@
 // The whole of what a design plays, from untwisted cards until they're untwisted again.
 import ./chord
 import ./design { Design }
-import ./loom { Loom, Row }
+import ./loom { Loom, Row, after_rows }
 import ./passage
 
 // `rows` runs until the order has ended and no twist is left.
@@ -9,6 +9,12 @@ import ./passage
 pub data Piece { rows: List<Row>, straight_clashes: Int }
 
 pub fn Piece.new(design: Design) -> Piece {
+  // Its rows are the ones that a new belt would get, up to the first time that it would begin
+  // again.
+  claim every at, row in result.rows { after_rows(design, at + 1).belt.last() == row }
+  claim result.rows.size > 0 and after_rows(design, result.rows.size).is_at_beginning()
+  claim every rows in 1..result.rows.size { not after_rows(design, rows).is_at_beginning() }
+
   // The unwindings, as they're woven, clash no more often than turning straight back would.
   claim count_clashes(result.unwinding()) <= result.straight_clashes
 
@@ -17,6 +23,13 @@ pub fn Piece.new(design: Design) -> Piece {
   // A longer order always ends untwisted. A lone entry adds the same twist in every pass, so either
   // the first adds none, or the limit is reached.
   loop {
+    invariant identical(loom, after_rows(design, rows.size))
+    invariant every at, shown in rows { after_rows(design, at + 1).belt.last() == shown }
+    invariant every count in 1..=rows.size { not after_rows(design, count).is_at_beginning() }
+    invariant loom.design == design
+    invariant count_clashes(rows.filter(row => row.unwinds())) + loom.clashes_ahead()
+      <= straight_clashes
+
     row = loom.weave()
     if not row.unwinds() and not loom.unwinding.is_empty() {
       twists = loom.twists()

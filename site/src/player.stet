@@ -1,5 +1,5 @@
 // Keeps time, and strums each row as it's woven.
-import ./loom { Row }
+import ./loom { Row, after_rows }
 import ./speaker { Speaker }
 import ./strum
 import ./workshop
@@ -48,6 +48,10 @@ pub fn unwind() {
 }
 
 pub fn play_from(number: Int) {
+  claim identical(workshop.loom, after_rows(old workshop.loom.design, number - 1)) and @is_playing
+  claim never uses Speaker
+  claim never uses Storage
+
   workshop.skip_to(number)
   @jumps += 1
   @is_playing = true

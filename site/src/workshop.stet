@@ -2,7 +2,7 @@
 import extra/undo { History }
 import ./design { Design }
 import ./keeping
-import ./loom { Loom, Row }
+import ./loom { Loom, Row, after_rows }
 import ./patterns
 
 // A new design arrives with this much already woven, so that there's a belt to look at.
@@ -11,10 +11,12 @@ const head_start_rows = 16
 pub var loom = with_head_start(keeping.saved else patterns.all[0].design)
 pub live design = @loom.design
 pub live sounding = @loom.sounding
+
 pub live entry_being_woven: Int? = match @loom.belt.last()?.place {
   some(place) if place.entry < @design.order.size => place.entry
   else => none
 }
+
 pub live can_unwind = @loom.is_twisted() and @loom.unwinding.is_empty()
 
 var history = saved_history()
@@ -38,10 +40,12 @@ fn with_head_start(design: Design) -> Loom {
 
 fn woven_in_silence(design: Design, rows: Size) -> Loom {
   claim result.design == design and result.rows_woven == rows
+  claim identical(result, after_rows(design, rows))
 
   var fresh = Loom(design)
   for row in 0..rows {
     invariant fresh.design == design and fresh.rows_woven == row
+    invariant identical(fresh, after_rows(design, row))
 
     _ = fresh.weave()
   }
@@ -61,7 +65,12 @@ pub fn unwind() { @loom.unwind() }
 pub fn start_new_belt() { replace_loom(Loom(@design)) }
 
 // Starts a new belt, whose next row will be the piece's row of this number.
-pub fn skip_to(number: Int) { replace_loom(woven_in_silence(@loom.design, number - 1)) }
+pub fn skip_to(number: Int) {
+  claim identical(@loom, after_rows(old @loom.design, number - 1))
+  claim @loom.design == old @loom.design and identical(@history, old @history)
+
+  replace_loom(woven_in_silence(@loom.design, number - 1))
+}
 
 fn replace_loom(take fresh: Loom) {
   @loom = fresh
