@@ -26,7 +26,6 @@ pub fn Piece.new(design: Design) -> Piece {
     invariant identical(loom, after_rows(design, rows.size))
     invariant every at, shown in rows { after_rows(design, at + 1).belt.last() == shown }
     invariant every count in 1..=rows.size { not after_rows(design, count).is_at_beginning() }
-    invariant loom.design == design
     invariant count_clashes(rows.filter(row => row.unwinds())) + loom.clashes_ahead()
       <= straight_clashes
 

@@ -44,7 +44,6 @@ fn woven_in_silence(design: Design, rows: Size) -> Loom {
 
   var fresh = Loom(design)
   for row in 0..rows {
-    invariant fresh.design == design and fresh.rows_woven == row
     invariant identical(fresh, after_rows(design, row))
 
     _ = fresh.weave()
