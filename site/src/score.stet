@@ -1,11 +1,14 @@
 // Shows the whole piece as a strip, so that the effect of a change is seen before it's woven.
 import icons { Icon }
+import page
 import widgets/list_keys
 import ./cloth { Stitches, lane_width, row_length }
 import ./design { Design, letter }
 import ./loom { Row }
 import ./piece { Piece, count_clashes }
 import ./sideways { Sideways }
+
+const arrow_width = 16.0
 
 // `mark` is the number of the row that was last woven, and `on.choose` is given a row's number.
 pub view Score(design: Design, mark: Int?, on.choose: Int) {
@@ -14,6 +17,21 @@ pub view Score(design: Design, mark: Int?, on.choose: Int) {
   // The strip is one stop for the Tab key, and the arrows move along it.
   var visited = 1
   live tab_stop = min(@visited, @piece.rows.size)
+
+  // The strip follows the mark off its edge, but stays put if the player has scrolled elsewhere.
+  var first_mark = mark
+  var followed: Int? = none
+
+  task follow_mark {
+    restart on mark
+
+    number = mark else return
+    if @followed is none and number == @first_mark { return }
+    await next_draw()
+    was_in_sight = @followed.map(last => not is_hidden(last)) else true
+    @followed = number
+    if was_in_sight and is_hidden(number) { scroll_to(number) }
+  }
 
   fn move_focus(event: KeyEvent) {
     if event.alt or event.meta { return }
@@ -55,6 +73,19 @@ pub view Score(design: Design, mark: Int?, on.choose: Int) {
       <small class="muted">"Press any row to play from there."</small>
     </div>
   </section>
+}
+
+// Whether the row has been scrolled out of its box, or under one of the arrows.
+fn is_hidden(number: Int) -> Bool {
+  box = page.rect("#strip-box") else return false
+  row = page.rect("#strip-{number}") else return false
+  row.x < box.x + arrow_width or row.x + row.width > box.x + box.width - arrow_width
+}
+
+fn scroll_to(number: Int) {
+  strip = page.rect(".strip") else return
+  row = page.rect("#strip-{number}") else return
+  Window.scroll("strip-box", (row.x - strip.x - arrow_width).to_int() else return, 0)
 }
 
 view StripRow(row: Row, ...button) {

@@ -138,6 +138,7 @@ test "every row gives the colors, notes and counts that weaving there from New b
 test "the keyboard reaches every row of a long piece, and plays none until it's chosen" {
   set_time_limit(240s)
   tab = open_tab(long_link)
+  expect not is_in_sight(tab, 408)
   tab.press_in("Tempo", "tab")
   for row in 1..=408 {
     expect tab.is_focused(css("#strip-{row}"))
@@ -147,6 +148,7 @@ test "the keyboard reaches every row of a long piece, and plays none until it's 
   tab.press("home")
   expect tab.is_focused(css("#strip-1"))
   tab.press("end")
+  expect is_in_sight(tab, 408)
   for _ in 0..24 { tab.press("left") }
   expect chords_heard().is_empty()
   tab.press("enter")
@@ -179,4 +181,27 @@ test "on a phone, a swipe scrolls the strip and plays nothing, and a tap plays f
     // The strip scrolls the next row to the same spot, where a quick tap would count as a double.
     wait(600ms)
   }
+}
+
+fn is_in_sight(tab: BrowserTab, number: Int) -> Bool {
+  (box, row) = (tab.bounding_box(css("#strip-box")), tab.bounding_box(css("#strip-{number}")))
+  box.x <= row.x and row.x + row.width <= box.x + box.width
+}
+
+test "the strip follows its mark, to the end and round again, until it's scrolled elsewhere" {
+  set_time_limit(120s)
+  tab = open_tab(aba_link.replace("ABA", "ABABABA"))
+  tab.resize(320, 740)
+  expect is_in_sight(tab, 1) and not is_in_sight(tab, 25)
+  rows = tab.count(css(".strip .woven"))
+  for woven in 16..16 + rows {
+    tab.press("r")
+    expect is_in_sight(tab, woven % rows + 1)
+  }
+
+  tab.click("New belt")
+  tab.press("r")
+  tab.scroll_by(css("#strip-box"), 2000.0, 0.0)
+  tab.press("r")
+  expect marked(tab) == 2 and is_in_sight(tab, rows) and not is_in_sight(tab, 2)
 }
