@@ -143,3 +143,15 @@ test "removing the entry that's being woven ends the order, and Undo leaves the 
   expect order_of(tab) == "ABA" and being_woven(tab) == "Entry 1"
   expect belt_name(tab) == "A belt of 12 rows" and twists(tab) == ["+1", "+1"]
 }
+
+test "the entries' letters close up when a section is removed, and open out again on Undo" {
+  tab = after_rows(aba_link.replace(".ABA", "_b-b-b-b.CABC"), 1)
+  tab.click("Section B")
+  tab.click("Remove section B")
+  expect order_of(tab) == "BAB" and stretches(tab)[..3] == ["B 1", "A 3", "B 1"]
+  tab.click("Undo")
+  expect order_of(tab) == "CABC"
+  tab.click("Section A")
+  tab.click("Remove section A")
+  expect order_of(tab) == "BAB" and stretches(tab)[..2] == ["B 1", "A 2"]
+}
