@@ -70,6 +70,15 @@ pub fn Tally.after(self, turn: Turn) -> Tally {
   }
 }
 
+pub type HandTurn = Turn where it != :rest
+
+// A hand can take a card this many quarter turns from zero. The plan can take it further.
+pub const hand_limit = 24
+
+pub fn Tally.allows(self, turn: HandTurn) -> Bool {
+  if turn == :forward { @twist < hand_limit } else { @twist > -hand_limit }
+}
+
 // How a stitch lies along the belt. A resting card's thread floats straight over the weft.
 pub type Lean = rising | falling | level
 

@@ -1,5 +1,5 @@
 // The loom follows a design's order, row by row, and unwinds the cards when they're too twisted.
-import ./card { Stitch, Tally }
+import ./card { HandTurn, Stitch, Tally }
 import ./chord
 import ./composer
 import ./design { Design, Section, max_twist_limit }
@@ -231,6 +231,54 @@ pub fn Loom.unwind(edit self) {
   @unwinding = composer.compose(@design.cards, twists_of(@tallies))
   @next_step = 0
   @mark = none
+}
+
+// Gives one card a quarter turn and weaves nothing. Returns the thread that comes to its top, or
+// none if a hand can't make that turn.
+pub fn Loom.turn_by_hand(edit self, card: Int, turn: HandTurn) -> Yarn? {
+  require 0 <= card < @tallies.size
+
+  // It's refused just when it would take the card outward, to more than 24 turns from zero.
+  spec from = (old @tallies)[card].twist
+  spec to = if turn == :forward { from + 1 } else { from - 1 }
+  claim (result is none) == (to.abs() > 24 and to.abs() > from.abs())
+  claim if result is none { identical(self, old self) }
+
+  // That card moves by one hole and counts the turn, and no other card moves.
+  claim if result is some(yarn) {
+    @tallies[card] == (old @tallies)[card].after(turn)
+      and @tallies[card].twist == to
+      and yarn == @design.cards[card].threads[to.floor_mod(4)]
+  }
+
+  claim every at, tally in old @tallies { at == card or @tallies[at] == tally }
+
+  // The belt, the design and the loom's place stay as they were.
+  claim identical(self, Loom { ..old self, tallies: @tallies, unwinding: @unwinding, mark: @mark })
+
+  // The cards are no longer where the strip has them.
+  claim if result is not none { @mark is none }
+
+  // An unwinding goes on for as long as there's twist, and one starts just as after an edit.
+  claim if old @unwinding.size > 0 {
+    is_unwinding(@unwinding, twists_of(@tallies))
+  } else {
+    (@unwinding.size > 0) == (@next_step == 0 and must_unwind(@tallies, @design, @next_entry))
+  }
+
+  claim if result is not none { @clashes_ahead() <= @clashes_straight_back() }
+
+  if not @tallies[card].allows(turn) { return none }
+  @tallies[card] = @tallies[card].after(turn)
+  @mark = none
+  if not @unwinding.is_empty() {
+    // The rest of the passage would now leave this card a quarter turn from zero.
+    @unwinding = composer.compose(@design.cards, twists_of(@tallies))
+  } else if @next_step == 0 {
+    @unwinding = passage_before(@next_entry, @design, twists_of(@tallies))
+  }
+
+  @design.cards[card].top_thread(@tallies[card].twist)
 }
 
 // Carries on weaving with a changed design, which has the same number of cards.

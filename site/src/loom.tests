@@ -125,6 +125,44 @@ test "an entry that's changed carries on from the same step of its new section" 
   expect loom.twists() == [5, -2]
 }
 
+fn turned(design: Design, rows: Int, card: Int, turns: [HandTurn]) -> Loom {
+  var loom = woven(design, rows)
+  for turn in turns { expect loom.turn_by_hand(card, turn) is not none }
+  loom
+}
+
+test "a hand stops at 24 either way, and can bring back a card that the plan took further" {
+  (out, home) = each((HandTurn(:forward), HandTurn(:back)), (HandTurn(:back), HandTurn(:forward)))
+  var loom =
+    turned(Design { ..drifting, sections: [List.filled(4, [out; 4])] }, 1, 0, List.filled(23, out))
+  expect loom.turn_by_hand(0, out) is none and loom.twists()[0] == 24 * out.twist
+  for _ in 0..2 { _ = loom.weave() }
+  expect loom.turn_by_hand(0, out) is none and loom.twists()[0] == 26 * out.twist
+  expect loom.turn_by_hand(0, home) is not none and loom.twists()[0] == 25 * out.twist
+}
+
+test "a hand that takes a card to the limit starts an unwinding only between entries" {
+  expect coming(turned(aba, 3, 0, [:forward])) == (4, 1, 0)
+  expect coming(turned(aba, 3, 1, [:forward])) == (0, 1, 0)
+  expect coming(turned(aba, 2, 0, [:forward, :forward, :forward])) == (0, 0, 2)
+}
+
+test "a turn by hand is unwound before a longer order begins, but a lone entry keeps it" {
+  expect coming(turned(aba, each(0, 15), 1, [:back])) == (1, 0, 0)
+  expect coming(turned(song(".4"), 0, 1, [:back])) == (0, 0, 0)
+}
+
+test "a passage still ends at zero after a turn by hand, even one before its last row" {
+  var loom = turned(aba, each(5..9), each(0, 1), [each(HandTurn(:forward), HandTurn(:back))])
+  while not loom.unwinding.is_empty() { _ = loom.weave() }
+  expect loom.twists() == [0, 0] and coming(loom) == (0, 2, 0)
+}
+
+test "turning back calls off an unwinding only if no twist is left" {
+  expect coming(turned(aba, 3, 0, [:forward, :back])) == (3, 1, 0)
+  expect coming(turned(aba, 0, 0, [:forward, :back])) == (0, 0, 0)
+}
+
 // It's kept small, so that limits are met and twists cancel often.
 fn small_design(edit rng: Rng) -> Design {
   var sections = List<Plan>()
@@ -183,12 +221,24 @@ fn Model.expect_row(edit self, row: Row, loom: Loom) {
   @settle()
 }
 
-test "whatever is edited, the loom does as the rules say, and its mark is never wrong" (seed: u32) {
+// Returns whether the turn is made.
+fn Model.turn_by_hand(edit self, card: Int, turn: Turn) -> Bool {
+  to = @twists[card] + turn.twist
+  if to.abs() > 24 and to.abs() > @twists[card].abs() { return false }
+  @twists[card] = to
+  if @twists == [0, 0] { @is_unwinding = false }
+  @settle()
+  true
+}
+
+test "whatever is edited or turned, the loom keeps the rules, and its mark is never wrong" (
+  seed: u32,
+) {
   var rng = random.new(seed)
   first = small_design(edit rng)
   var loom = Loom(first), model = Model { design: first }, has_begun = false
-  for _ in 0..120 {
-    match rng.below(12) {
+  for _ in 0..160 {
+    match rng.below(14) {
       0 => {
         model.design = small_design(edit rng)
         model.settle()
@@ -200,6 +250,17 @@ test "whatever is edited, the loom does as the rules say, and its mark is never 
         model.step = 0
         loom.unwind()
         has_begun = false
+      }
+      2 | 3 => {
+        (card, turn) = (rng.below(2), HandTurn(if rng.below(2) == 0 { :forward } else { :back }))
+
+        // Now and then it's turned for long enough to be refused.
+        for _ in 0..if rng.below(20) == 0 { 30 } else { 1 } {
+          is_made = model.turn_by_hand(card, turn)
+          expect (loom.turn_by_hand(card, turn) is not none) == is_made
+          expect loom.twists() == model.twists
+          if is_made { has_begun = false }
+        }
       }
       else => {
         if model.entry == 0 and model.step == 0 and model.twists == [0, 0] { has_begun = true }
