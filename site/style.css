@@ -40,7 +40,11 @@ h2 { font-size: 1.375rem }
   .loom * { transition: none !important; animation: none !important }
 }
 
-@media (width < 40rem) {
+/* The drawings are stacked where they'd be too small to read side by side, or to touch. */
+@media (width < 40rem), (pointer: coarse) and (width < 60rem) {
   .loom { grid-template: minmax(13rem, auto) auto / minmax(0, 1fr) }
+}
+
+@media (width < 40rem) {
   main { padding-inline: 0.5rem }
 }

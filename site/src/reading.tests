@@ -1,5 +1,5 @@
 // Reads the page's drawings and sounds back, for the page tests.
-import test_tabs { BrowserTab, css }
+import test_tabs { BrowserTab, css, open_blank_tab }
 import ./speaker { Speaker }
 import ./strum { Pluck }
 import ./yarn { Yarn }
@@ -62,4 +62,24 @@ pub fn marked(tab: BrowserTab) -> Int? {
 
 pub fn chords_heard() -> List<List<Yarn>> {
   Speaker.play.calls.map(call => call.args.plucks.map(pluck => pluck.yarn))
+}
+
+pub fn open_on_phone(address: Str) -> BrowserTab {
+  tab = open_blank_tab()
+  tab.add_touch_screen()
+  tab.resize(360, 740)
+  tab.visit(address)
+  tab
+}
+
+// The texts are in type of 11 pixels or more, going by a line that's 1.2 times its type's size.
+// Each is wholly inside the frame, and clear of the others.
+pub fn expect_easy_to_read(tab: BrowserTab, texts: Str, frame: Str) {
+  (boxes, outer) = (tab.bounding_boxes(css(texts)), tab.bounding_box(css(frame)))
+  for at, box in boxes {
+    expect box.height >= 11.0 * 1.2
+    expect outer.x <= box.x and box.x + box.width <= outer.x + outer.width
+    expect outer.y <= box.y and box.y + box.height <= outer.y + outer.height
+    expect not boxes[..at].any(other => other.overlaps(box))
+  }
 }

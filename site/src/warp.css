@@ -1,19 +1,28 @@
-.warp { display: block; width: 100%; overflow: visible }
+/* --unit is one unit of the drawings. Beside the belt, the warp is 520 of them by 400. */
+.warp { --unit: calc(100cqw / 520); container-type: inline-size; display: flex; align-items: center; aspect-ratio: 520 / 400 }
+.cards { flex: none; width: calc(188 * var(--unit)); height: calc(400 * var(--unit)); margin-block: calc(-200 * var(--unit)); overflow: visible; pointer-events: none }
+
+.lanes { position: relative; flex: 1; display: grid; grid-template-columns: minmax(0, 1fr) repeat(3, auto); color: var(--muted-foreground); font-size: calc(11 * var(--unit)); font-variant-numeric: tabular-nums; line-height: 1.2; text-align: right; white-space: nowrap }
+.lane { display: grid; grid-column: 1 / -1; grid-template-columns: subgrid; align-items: center; height: calc(var(--spacing) * var(--unit)) }
+.heading { position: absolute; right: 0.5em; bottom: calc(100% + 0.3em) }
 
 .threads { fill: none; stroke-width: 1.2; stroke-opacity: 0.5 }
 .threads .top { stroke-width: 2.4; stroke-opacity: 1 }
-.rope { fill: none; stroke-width: 2.6; stroke-opacity: 0.4; stroke-linecap: round; stroke-linejoin: round }
+.rope { width: 100%; height: calc(20 * var(--unit)); fill: none; stroke-width: calc(2.6 * var(--unit)); stroke-opacity: 0.4; stroke-linecap: round; stroke-linejoin: round }
 .rope .near { stroke-opacity: 1 }
-.post { fill: #8a6440 }
+.rope path { vector-effect: non-scaling-stroke }
+.post { align-self: stretch; width: 0.8em; margin-block: -0.5px; background: #8a6440 }
+.lane:first-of-type .post { border-top-left-radius: 0.4em; border-top-right-radius: 0.4em }
+.lane:last-of-type .post { border-bottom-left-radius: 0.4em; border-bottom-right-radius: 0.4em }
 
 .face { transition: rotate 220ms ease-out }
 .face rect { fill: #dcc9a3; stroke: #5d4730 }
 .face circle { stroke: #3a2b1d }
 
-text { font-size: 11px; text-anchor: end; fill: var(--muted-foreground); font-variant-numeric: tabular-nums }
 .note { fill: #33251a; font-size: 10px; font-weight: 700; text-anchor: middle }
-.twist { fill: var(--gold); font-size: 13px; font-weight: 700 }
-.twist.zero { fill: var(--linen) }
+.tally { min-width: 4.9em; padding-left: 0.4em }
+.twist { min-width: 2.4em; padding-right: 0.3em; color: var(--gold); font-size: 1.15em; font-weight: 700 }
+.twist.zero { color: var(--linen) }
 
 .threads .top { animation: ring 500ms calc(80ms + var(--progress) * var(--stroke)) ease-out }
 @keyframes ring { from { stroke-width: 7 } }
@@ -21,3 +30,14 @@ text { font-size: 11px; text-anchor: end; fill: var(--muted-foreground); font-va
 .shuttle { transition: translate max(var(--stroke), 200ms) ease-in-out }
 .shuttle path { fill: #b07c48; stroke: #4c331c }
 .shuttle rect { fill: var(--linen) }
+
+/* Under the belt it doesn't shrink to fit, so the counts can be read and each lane is 24 pixels high or more. */
+@media (width < 40rem), (pointer: coarse) and (width < 60rem) {
+  .warp { --unit: 1.1px; aspect-ratio: auto; padding-block: 1.75rem }
+}
+
+/* A phone makes room for that by showing less of the threads before the cards. */
+@media (width < 30rem) {
+  .cards { margin-left: calc(-78 * var(--unit)) }
+  .shuttle { transform: translateX(54px) }
+}

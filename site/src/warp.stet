@@ -5,28 +5,43 @@ import ./cloth { lane_y }
 import ./loom { Loom }
 import ./strum
 
-const rope_start = 205
+const rope_start = 188
 const rope_length = 180
-const post_x = rope_start + rope_length
 
 // Where a card's holes are, from the top one round to the one that a back turn brings up.
 const corners: [(Int, Int); 4] = [(0, -14), (-14, 0), (0, 14), (14, 0)]
 
 pub view Warp(loom: Loom) {
   live count = loom.design.cards.size
-  live height = @count * spacing(@count)
+
+  <div class="warp" style.--spacing={spacing(@count)}>
+    <Cards loom={loom}/>
+    <div class="lanes">
+      <span class="heading">"forward − back = twist"</span>
+      for at, card in loom.design.cards key at {
+        tally = loom.tallies[at]
+        <div class="lane">
+          <Rope card={card} twist={tally.twist}/>
+          <span class="post"></span>
+          <Count tally={tally}/>
+        </div>
+      }
+    </div>
+  </div>
+}
+
+view Cards(loom: Loom) {
+  live count = loom.design.cards.size
 
   <svg
-    class="warp"
-    viewBox="0 -200 520 400"
+    class="cards"
+    viewBox="0 -200 {rope_start} 400"
     role="img"
     aria-label="The cards' twists are {loom.twists().map(signed).join(", ")}"
   >
-    <text class="heading" x="508" y="-184">"forward − back = twist"</text>
-    <Shuttle row_number={loom.rows_woven} travel={@height / 2 - 12}/>
+    <Shuttle row_number={loom.rows_woven} travel={@count * spacing(@count) / 2 - 12}/>
     for at, card in loom.design.cards key at {
       (x, y) = place_of(at, @count)
-      tally = loom.tallies[at]
       <g
         transform="translate(0 {y})"
         style.--progress={strum.progress(at, @count, loom.rows_woven)}
@@ -35,19 +50,16 @@ pub view Warp(loom: Loom) {
         <Threads
           key={loom.rows_woven}
           card={card}
-          twist={tally.twist}
+          twist={loom.tallies[at].twist}
           card_x={x}
           belt_y={lane_y(at, @count) - y}
         />
-        <Rope card={card} twist={tally.twist}/>
-        <Count tally={tally}/>
       </g>
     }
     for at, card in loom.design.cards key at {
       (x, y) = place_of(at, @count)
       <g transform="translate({x} {y})"><Face card={card} twist={loom.tallies[at].twist}/></g>
     }
-    <rect class="post" x={post_x} y={-@height / 2} width="12" height={@height} rx="6"/>
   </svg>
 }
 
@@ -91,14 +103,15 @@ view Face(card: Card, twist: Int) {
   <text class="note" y="3.5">{card.top_thread(twist).label()}</text>
 }
 
+// It's stretched to whatever length the counts leave for it.
 view Rope(card: Card, twist: Int) {
-  <g class="rope">
+  <svg class="rope" viewBox="0 -10 {rope_length} 20" preserveAspectRatio="none" aria-hidden="true">
     for is_near in [false, true] {
       for hole, yarn in card.threads key hole {
         <path class.near={is_near} d={strand(hole, twist, is_near)} stroke={yarn.color}/>
       }
     }
-  </g>
+  </svg>
 }
 
 // A thread spirals from its hole to the post, where it's tied and can't turn. This gives the parts
@@ -110,9 +123,7 @@ fn strand(hole: Int, twist: Int, only_near: Bool) -> Text {
     angle = (F64(hole) - turned) * tau / 4.0
     is_shown = not only_near or angle.sin() > -0.2
     if is_shown {
-      path.add(
-        "{if is_drawing { "L" } else { "M" }}{rope_start + along} {(-7.0 * angle.cos()).to_fixed(1)}"
-      )
+      path.add("{if is_drawing { "L" } else { "M" }}{along} {(-7.0 * angle.cos()).to_fixed(1)}")
     }
 
     is_drawing = is_shown
@@ -122,6 +133,6 @@ fn strand(hole: Int, twist: Int, only_near: Bool) -> Text {
 }
 
 view Count(tally: Tally) {
-  <text class="tally" x="476" y="4">"{tally.forward} − {tally.back} ="</text>
-  <text class="twist" class.zero={tally.twist == 0} x="508" y="4">{signed(tally.twist)}</text>
+  <span class="tally">"{tally.forward} − {tally.back} ="</span>
+  <span class="twist" class.zero={tally.twist == 0}>{signed(tally.twist)}</span>
 }

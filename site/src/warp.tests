@@ -1,5 +1,5 @@
 import test_tabs { css, open_tab }
-import ./reading { Listener }
+import ./reading { Listener, expect_easy_to_read, open_on_phone }
 import ./speaker { Speaker }
 import ./yarn { Yarn }
 
@@ -43,13 +43,38 @@ test "each card is drawn from its own twist, whichever way it has turned"
   tab = open_tab("/#c3d3e3f3s1-c4d4e4f4s2-c5d5e5f5s3.f-b-r-r.24.80.roll")
   tab.click("One row")
   expect tab.texts(css(".note")) == ["D3", "F4", "C5"]
-  expect tab.name_of(css(".warp")) == "The cards' twists are +17, −17, 0"
+  expect tab.name_of(css(".cards")) == "The cards' twists are +17, −17, 0"
   for at, (twist, top, x) in [(17, Yarn.d3, 118), (-17, Yarn.f4, 158), (0, Yarn.c5, 118)] {
-    // After the heading and the shuttle come the three cards' threads, and then their faces.
-    (lane, face) = (".warp > :nth-child({at + 3})", ".warp > :nth-child({at + 6}) .face")
+    // After the shuttle come the three cards' threads, and then their faces.
+    (threads, face) = (".cards > :nth-child({at + 2})", ".cards > :nth-child({at + 5}) .face")
     expect (tab.attribute(css(face), "style") else "").contains("rotate: {twist * 90}deg")
-    expect tab.attribute(css("{lane} .top"), "stroke") == "{top.color}"
-    expect (tab.attribute(css("{lane} .top"), "d") else "").contains("L{x} -14L")
-    expect tab.attribute(css("{lane} .rope path:first-child"), "d") == strand(0, twist, false)
+    expect tab.attribute(css("{threads} .top"), "stroke") == "{top.color}"
+    expect (tab.attribute(css("{threads} .top"), "d") else "").contains("L{x} -14L")
+    rope = ".lane:nth-of-type({at + 1}) .rope"
+    expect tab.attribute(css("{rope} path:first-child"), "d") == strand(0, twist, false)
+  }
+}
+
+test "on a phone, sixteen cards' counts are easy to read, even in the hundreds"
+    with test_tabs, Speaker = Listener {} {
+  set_time_limit(120s)
+  cards = List<Text>.filled(16, "c3e4g4a5s1").join("-")
+  plan = List<Text>.filled(4, "fb".repeat(7) + "f").join("-")
+  tab = open_on_phone("/#{cards}.{plan}.24.80.roll")
+  tab.click(css("#strip-360"))
+  expect tab.texts(css(".tally")) == List.filled(16, "192 − 168 =")
+  expect_easy_to_read(tab, ".warp :is(.heading, .tally, .twist)", ".warp")
+  expect not tab.overflows_horizontally(css(".warp"))
+}
+
+test "each card's counts are level with it, in a window of any width" with test_tabs {
+  set_time_limit(120s)
+  tab = open_tab("/#{List<Text>.filled(each(1, 16), "c3e4g4a5s1").join("-")}.f-f-f-f.24.80.roll")
+  for width in [320, 360, 639, 640, 900, 1400] {
+    tab.resize(width, 900)
+    counts = tab.bounding_boxes(css(".twist"))
+    for at, face in tab.bounding_boxes(css(".face rect")) {
+      expect (face.y + face.height / 2.0 - counts[at].y - counts[at].height / 2.0).abs() < 1.0
+    }
   }
 }
