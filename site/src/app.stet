@@ -21,11 +21,15 @@ with Speaker = WebAudio {}
 // arrives with: its head start, or those before the row that was chosen.
 claim never uses Loom.weave except [player.weave_aloud, workshop.woven_in_silence, Piece.new]
 
-// Apart from a yarn that's tried out, nothing but a row's strum is sent to the speaker.
+// Apart from a yarn that's tried out or turned up by hand, nothing but a row's strum is sent to the
+// speaker.
 claim never uses Speaker.play except [player.sound, player.try_out]
 
 // The plan is broken off only for the player's Unwind now.
 claim never uses Loom.unwind except [player.unwind]
+
+// Every turn by hand goes through the one function that sounds it.
+claim never uses Loom.turn_by_hand except [player.turn_by_hand]
 
 view Page() {
   <main class="dark" on.keydown={commands.press(event)}>
@@ -41,7 +45,7 @@ view Page() {
     <section class="panel bench" aria-label="The loom">
       <div class="loom" key={workshop.belt_number} style.--stroke="{player.stroke_seconds}s">
         <Belt loom={workshop.loom} on.touch={player.replay(value)}/>
-        <Warp loom={workshop.loom}/>
+        <Warp loom={workshop.loom} on.turn={player.turn_by_hand(value.card, value.turn)}/>
       </div>
       <Controls/>
     </section>

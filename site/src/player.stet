@@ -1,4 +1,5 @@
 // Keeps time, and strums each row as it's woven.
+import ./card { HandTurn }
 import ./loom { Row, after_rows }
 import ./speaker { Speaker }
 import ./strum
@@ -60,7 +61,25 @@ pub fn play_from(number: Int) {
 pub fn replay(row: Row) { sound(row, lead) }
 
 pub fn try_out(yarn: Yarn) {
+  claim Speaker.play.calls.size == 1
+  claim before Speaker.play(plucks, _) {
+    plucks.size == 1 and plucks[0].yarn == yarn and plucks[0].loudness > 0.0
+  }
+
   Speaker.play([strum.Pluck { card: in_hand, yarn, loudness: 2.0 }], 0.0)
+}
+
+pub fn turn_by_hand(card: Int, turn: HandTurn) {
+  // The loom neither starts nor stops, its beat isn't begun again, and nothing is saved.
+  claim @is_playing == old @is_playing and @jumps == old @jumps
+  claim never uses Storage
+
+  // The card's new top thread sounds once and alone. A turn that's refused is silent.
+  claim Speaker.play.calls.size
+    == if workshop.loom.tallies == old workshop.loom.tallies { 0 } else { 1 }
+  claim after workshop.turn_by_hand(_, _) returned some(top) { try_out(yarn: top) called }
+
+  if workshop.turn_by_hand(card, turn) is some(yarn) { try_out(yarn) }
 }
 
 fn weave_aloud(due: MonotonicTime) {

@@ -2,9 +2,9 @@
 .warp { --unit: calc(100cqw / 520); container-type: inline-size; display: flex; align-items: center; aspect-ratio: 520 / 400 }
 .cards { flex: none; width: calc(188 * var(--unit)); height: calc(400 * var(--unit)); margin-block: calc(-200 * var(--unit)); overflow: visible; pointer-events: none }
 
-.lanes { position: relative; flex: 1; display: grid; grid-template-columns: minmax(0, 1fr) repeat(3, auto); color: var(--muted-foreground); font-size: calc(11 * var(--unit)); font-variant-numeric: tabular-nums; line-height: 1.2; text-align: right; white-space: nowrap }
+.lanes { position: relative; flex: 1; display: grid; grid-template-columns: minmax(0, 1fr) repeat(5, auto); color: var(--muted-foreground); font-size: calc(11 * var(--unit)); font-variant-numeric: tabular-nums; line-height: 1.2; text-align: right; white-space: nowrap }
 .lane { display: grid; grid-column: 1 / -1; grid-template-columns: subgrid; align-items: center; height: calc(var(--spacing) * var(--unit)) }
-.heading { position: absolute; right: 0.5em; bottom: calc(100% + 0.3em) }
+.heading { position: absolute; right: 5.6em; bottom: calc(100% + 0.3em) }
 
 .threads { fill: none; stroke-width: 1.2; stroke-opacity: 0.5 }
 .threads .top { stroke-width: 2.4; stroke-opacity: 1 }
@@ -23,6 +23,12 @@
 .tally { min-width: 4.9em; padding-left: 0.4em }
 .twist { min-width: 2.4em; padding-right: 0.3em; color: var(--gold); font-size: 1.15em; font-weight: 700 }
 .twist.zero { color: var(--linen) }
+
+/* A button fills its lane's height, so that a touch can't fall between two. */
+button { display: grid; place-content: center; width: 2.6em; min-width: 0; height: 100%; min-height: 0; padding: 0; border: 1px solid transparent; border-radius: 0.5em; background: var(--well) padding-box; color: var(--linen); font-size: inherit; touch-action: manipulation }
+button:hover { color: var(--gold) }
+button[aria-disabled="true"] { background: none; color: var(--linen); opacity: 0.25; cursor: not-allowed }
+.lane:is(:hover, :focus-within) .tally { color: var(--linen) }
 
 .threads .top { animation: ring 500ms calc(80ms + var(--progress) * var(--stroke)) ease-out }
 @keyframes ring { from { stroke-width: 7 } }

@@ -1,6 +1,8 @@
 // Draws what isn't woven yet: the threads, the cards that they run through, and the twist behind.
+// Beside each card's counts are the buttons that turn it by hand.
+import icons { Icon }
 import math { tau }
-import ./card { Card, Tally, hole_count, signed, top_hole }
+import ./card { Card, HandTurn, Tally, hand_limit, hole_count, signed, top_hole }
 import ./cloth { lane_y }
 import ./loom { Loom }
 import ./strum
@@ -11,12 +13,16 @@ const rope_length = 180
 // Where a card's holes are, from the top one round to the one that a back turn brings up.
 const corners: [(Int, Int); 4] = [(0, -14), (-14, 0), (0, 14), (14, 0)]
 
-pub view Warp(loom: Loom) {
+const hand_turns: List<HandTurn> = [:back, :forward]
+
+pub data CardTurn { card: Int, turn: HandTurn }
+
+pub view Warp(loom: Loom, on.turn: CardTurn) {
   live count = loom.design.cards.size
 
   <div class="warp" style.--spacing={spacing(@count)}>
     <Cards loom={loom}/>
-    <div class="lanes">
+    <div class="lanes" role="group" aria-label="Turn a card by hand">
       <span class="heading">"forward − back = twist"</span>
       for at, card in loom.design.cards key at {
         tally = loom.tallies[at]
@@ -24,6 +30,10 @@ pub view Warp(loom: Loom) {
           <Rope card={card} twist={tally.twist}/>
           <span class="post"></span>
           <Count tally={tally}/>
+          for turn in hand_turns {
+            here = CardTurn { card: at, turn }
+            <TurnButton makes={here} is_allowed={tally.allows(turn)} on.click={on.turn(here)}/>
+          }
         </div>
       }
     </div>
@@ -135,4 +145,19 @@ fn strand(hole: Int, twist: Int, only_near: Bool) -> Text {
 view Count(tally: Tally) {
   <span class="tally">"{tally.forward} − {tally.back} ="</span>
   <span class="twist" class.zero={tally.twist == 0}>{signed(tally.twist)}</span>
+}
+
+// It's never `disabled`, since it would then lose the focus as its card reached the limit.
+view TurnButton(makes: CardTurn, is_allowed: Bool, ...button) {
+  <button
+    class="plain"
+    aria-label="Turn card {makes.card + 1} {makes.turn.name}"
+    aria-disabled={not is_allowed}
+    data-tip={
+      if is_allowed { none } else { some("A hand can't go past {hand_limit} quarter turns") }
+    }
+    ...
+  >
+    <Icon name={if makes.turn == :forward { icons.rotate_cw } else { icons.rotate_ccw }}/>
+  </button>
 }

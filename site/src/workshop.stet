@@ -1,9 +1,11 @@
 // The page's state: the loom, and the things that a player can do to it.
 import extra/undo { History }
+import ./card { HandTurn }
 import ./design { Design }
 import ./keeping
 import ./loom { Loom, Row, after_rows }
 import ./patterns
+import ./yarn { Yarn }
 
 // A new design arrives with this much already woven, so that there's a belt to look at.
 const head_start_rows = 16
@@ -60,6 +62,12 @@ pub fn weave() -> Row {
 }
 
 pub fn unwind() { @loom.unwind() }
+
+pub fn turn_by_hand(card: Int, turn: HandTurn) -> Yarn? {
+  claim identical(@history, old @history)
+
+  @loom.turn_by_hand(card, turn)
+}
 
 pub fn start_new_belt() { replace_loom(Loom(@design)) }
 
