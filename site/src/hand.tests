@@ -1,6 +1,8 @@
 // Turning a card by hand, from the button to the sound.
 import test_tabs { BrowserTab, css, open_tab, wait }
-import ./reading { Listener, belt_name, chords_heard, marked, newest_row, stretches, yarns_in }
+import ./reading {
+  Listener, belt_name, chords_heard, marked, newest_row, open_on_phone, stretches, yarns_in,
+}
 import ./speaker { Speaker }
 import ./yarn { Yarn }
 
@@ -152,4 +154,71 @@ test "an unwinding that's playing ends at zero, though a card is turned on the w
   expect tab.is_visible("Unwinding, with 3 rows to go.")
   wait(2300ms)
   expect counts(tab) == ["3 − 3 = 0", "4 − 4 = 0"] and belt_name(tab) == "A belt of 7 rows"
+}
+
+// No card turns but by hand.
+const sixteen_cards = "/#{List<Text>.filled(16, "c3e4g4a5s1").join("-")}.r-r-r-r.24.80.roll"
+
+fn expect_only_turned(tab: BrowserTab, card: Int, reads: Str) {
+  expect counts(tab)
+    == List<Text>.filled(card - 1, "1 − 1 = 0")
+      + [reads]
+      + List<Text>.filled(16 - card, "0 − 0 = 0")
+}
+
+test "each of sixteen cards can be turned either way by keyboard alone" {
+  set_time_limit(120s)
+  tab = open_tab(sixteen_cards)
+  tab.press_in(css(".belt"), "tab")
+  for card in 1..=16 {
+    tab.press("enter")
+    expect_only_turned(tab, card, "1 − 0 = +1")
+    for key in ["left", "space"] { tab.press(key) }
+    expect_only_turned(tab, card, "1 − 1 = 0")
+    for key in ["right", "down"] { tab.press(key) }
+  }
+
+  expect chords_heard() == List.filled_by(32, at => [[Yarn.e4, :c3][at % 2]].list())
+  expect tab.is_focused("Turn card 16 forward")
+  tab.press("home")
+  expect tab.is_focused("Turn card 1 forward")
+  for key in ["end", "up", "tab"] { tab.press(key) }
+  expect tab.is_focused("Weave")
+  tab.press("shift+tab")
+  expect tab.is_focused("Turn card 15 forward")
+}
+
+test "a button keeps the focus as a row is woven, and as its card reaches the limit" {
+  set_time_limit(120s)
+  tab = open_tab(two_cards)
+  tab.press_in("Turn card 1 forward", "r")
+  for _ in 0..9 { tab.press("enter") }
+  expect counts(tab)[0] == "24 − 0 = +24" and tab.is_focused("Turn card 1 forward")
+  for key in ["left", "enter"] { tab.press(key) }
+  expect counts(tab)[0] == "24 − 1 = +23"
+}
+
+test "the buttons keep one stop for Tab when cards are taken away" {
+  tab = open_tab(sixteen_cards)
+  tab.click("Turn card 16 back")
+  tab.click("Fewer cards")
+  expect tab.count(css(".lane [tabindex='0']")) == 1
+}
+
+test "on a phone, each of sixteen cards can be turned either way by touch" {
+  set_time_limit(120s)
+  tab = open_on_phone(sixteen_cards)
+  for card in 1..=16 {
+    tab.tap("Turn card {card} forward")
+    expect_only_turned(tab, card, "1 − 0 = +1")
+    tab.tap("Turn card {card} back")
+    expect_only_turned(tab, card, "1 − 1 = 0")
+  }
+
+  // It's as easy to touch when the phone is on its side.
+  for (width, height) in [(360, 740), (740, 360)] {
+    tab.resize(width, height)
+    expect tab.bounding_boxes(css(".lane button")).all(box => min(box.width, box.height) >= 24.0)
+    expect not tab.overflows_horizontally(css(".warp"))
+  }
 }

@@ -26,6 +26,8 @@
 
 /* A button fills its lane's height, so that a touch can't fall between two. */
 button { display: grid; place-content: center; width: 2.6em; min-width: 0; height: 100%; min-height: 0; padding: 0; border: 1px solid transparent; border-radius: 0.5em; background: var(--well) padding-box; color: var(--linen); font-size: inherit; touch-action: manipulation }
+button:focus-visible { outline-offset: -2px }
+button > :global(svg) { margin: 0 }
 button:hover { color: var(--gold) }
 button[aria-disabled="true"] { background: none; color: var(--linen); opacity: 0.25; cursor: not-allowed }
 .lane:is(:hover, :focus-within) .tally { color: var(--linen) }
@@ -46,4 +48,5 @@ button[aria-disabled="true"] { background: none; color: var(--linen); opacity: 0
 @media (width < 30rem) {
   .cards { margin-left: calc(-78 * var(--unit)) }
   .shuttle { transform: translateX(54px) }
+  .rope { stroke-width: 1.8px }
 }

@@ -2,6 +2,7 @@
 // Beside each card's counts are the buttons that turn it by hand.
 import icons { Icon }
 import math { tau }
+import widgets/list_keys
 import ./card { Card, HandTurn, Tally, hand_limit, hole_count, signed, top_hole }
 import ./cloth { lane_y }
 import ./loom { Loom }
@@ -20,9 +21,28 @@ pub data CardTurn { card: Int, turn: HandTurn }
 pub view Warp(loom: Loom, on.turn: CardTurn) {
   live count = loom.design.cards.size
 
+  // The buttons are one stop for the Tab key, and the arrows move among them.
+  var visited = CardTurn { card: 0, turn: :forward }
+  live tab_stop = CardTurn { ..@visited, card: min(@visited.card, @count - 1) }
+
+  fn move_focus(event: KeyEvent) {
+    if event.alt or event.meta { return }
+    var to = copy @tab_stop
+    if list_keys.move_for(event.key, :column) is some(move) {
+      to.card = list_keys.item_after(move, to.card, @count, :stop, _ => true) else return
+    } else if event.key is "ArrowLeft" | "ArrowRight" {
+      to.turn = if event.key == "ArrowLeft" { :back } else { :forward }
+    } else {
+      return
+    }
+
+    event.prevent_default()
+    Window.focus("hand-{to.card}-{to.turn.name}")
+  }
+
   <div class="warp" style.--spacing={spacing(@count)}>
     <Cards loom={loom}/>
-    <div class="lanes" role="group" aria-label="Turn a card by hand">
+    <div class="lanes" role="group" aria-label="Turn a card by hand" on.keydown={move_focus(event)}>
       <span class="heading">"forward − back = twist"</span>
       for at, card in loom.design.cards key at {
         tally = loom.tallies[at]
@@ -32,7 +52,13 @@ pub view Warp(loom: Loom, on.turn: CardTurn) {
           <Count tally={tally}/>
           for turn in hand_turns {
             here = CardTurn { card: at, turn }
-            <TurnButton makes={here} is_allowed={tally.allows(turn)} on.click={on.turn(here)}/>
+            <TurnButton
+              makes={here}
+              is_allowed={tally.allows(turn)}
+              tabindex={if here == @tab_stop { 0 } else { -1 }}
+              on.focus={@visited = here}
+              on.click={on.turn(here)}
+            />
           }
         </div>
       }
@@ -151,6 +177,7 @@ view Count(tally: Tally) {
 view TurnButton(makes: CardTurn, is_allowed: Bool, ...button) {
   <button
     class="plain"
+    id="hand-{makes.card}-{makes.turn.name}"
     aria-label="Turn card {makes.card + 1} {makes.turn.name}"
     aria-disabled={not is_allowed}
     data-tip={
