@@ -9,8 +9,16 @@
 .knot { fill: var(--linen) }
 
 .unwinds, .chosen { fill: var(--gold) }
+.name { translate: 0 calc(var(--line-of-two) * 15px) }
 text { fill: var(--muted-foreground); font-size: 12px; text-anchor: middle }
 .newest text { fill: var(--linen); font-weight: 700 }
 
 .woven { cursor: pointer }
 .woven:hover { filter: brightness(1.25) }
+
+/* A phone draws the belt at about half size. Its names are larger, and reach into the padding. */
+@media (width < 30rem) {
+  .belt { min-height: 15rem; padding: 0 0.75rem 2rem 0; overflow: visible }
+  .name { translate: 0 calc(7px + var(--line-of-three) * 28px) }
+  text { font-size: 23px }
+}

@@ -80,8 +80,10 @@ view BeltRow(row: Row, is_newest: Bool, is_chosen: Bool, on.touch) {
       <rect class="unwinds" x={-row_length / 2} y={@edge + 7} width={row_length + 1} height="3"/>
     }
     if chord.name(row.yarns()) is some(name) {
-      // The names take turns on two lines, since some are wider than a row.
-      <text y={@edge + 25 + row.number % 2 * 15}>{name}</text>
+      // The names take turns on two lines, or three on a phone, since some are wider than a row.
+      <g class="name" style.--line-of-two={row.number % 2} style.--line-of-three={row.number % 3}>
+        <text y={@edge + 25}>{name}</text>
+      </g>
     }
   </g>
 }

@@ -1,5 +1,5 @@
 import test_tabs { BrowserTab, css, open_tab }
-import ./reading { Listener, yarns_in }
+import ./reading { Listener, expect_easy_to_read, open_on_phone, yarns_in }
 import ./speaker { Speaker }
 import ./yarn { Yarn }
 
@@ -83,4 +83,25 @@ test "the widest belt's rows are shown whole, with all their marks, in a window 
   }
 
   expect cut_off_at == []
+}
+
+test "on a phone, the widest names under the widest belt are easy to read" {
+  set_time_limit(120s)
+  (yarns, name) = each(
+    (["g3", "b3", "d4", "a4"], "Gadd9"),
+    (["c3", "e3", "g3", "b3"], "Cmaj7"),
+    (["g3", "c4", "d4", "f4"], "G7sus"),
+  )
+  cards = List.filled_by(16, at => "{yarns[at % 4].repeat(4)}s1").join("-")
+  tab = open_on_phone("/#{cards}.f-f-f-f.8.80.roll")
+  expect tab.texts(css(".belt text")) == List<Text>.filled(16, name)
+  expect_easy_to_read(tab, ".belt text", ".belt")
+}
+
+test "on a phone, the first pattern's names are easy to read, raised digits and all" {
+  set_time_limit(120s)
+  tab = open_on_phone("/")
+  tab.click("More cards")
+  expect tab.texts(css(".belt text")).has("G⁵")
+  expect_easy_to_read(tab, ".belt text", ".belt")
 }
