@@ -156,6 +156,12 @@ test "an unwinding that's playing ends at zero, though a card is turned on the w
   expect counts(tab) == ["3 − 3 = 0", "4 − 4 = 0"] and belt_name(tab) == "A belt of 7 rows"
 }
 
+test "the help explains it" {
+  tab = open_tab(two_cards)
+  tab.click("How it works")
+  expect tab.has_text(css("dialog"), "give just that card a quarter turn")
+}
+
 // No card turns but by hand.
 const sixteen_cards = "/#{List<Text>.filled(16, "c3e4g4a5s1").join("-")}.r-r-r-r.24.80.roll"
 

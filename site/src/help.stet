@@ -33,6 +33,15 @@ pub view Help(on.close) {
         "and before an order of two or more entries begins again."
       </p>
       <p>
+        <strong>"Turning by hand. "</strong>
+        "The two arrows beside a card's counts give just that card a quarter turn, back or forward, "
+        "even while the loom plays. You hear its new top thread, and it carries on from there. "
+        "A hand can't take a card further than 24 from zero, so that arrow is dimmed. "
+        "An unwinding takes out this twist too, and one can start if you turn a card between entries. "
+        "Your design doesn't change, and a new belt forgets the turn. "
+        "By keyboard, Tab to the arrows, choose one with the arrow keys, and press Enter."
+      </p>
+      <p>
         <strong>"The strip. "</strong>
         "Under the loom is the whole piece, with a frame round the row that was last woven. "
         "Press any row to play from there, or Tab to the strip and use the arrow keys and Enter."
