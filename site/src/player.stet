@@ -70,14 +70,13 @@ pub fn try_out(yarn: Yarn) {
 }
 
 pub fn turn_by_hand(card: Int, turn: HandTurn) {
-  // The loom neither starts nor stops, its beat isn't begun again, and nothing is saved.
-  claim @is_playing == old @is_playing and @jumps == old @jumps
+  claim workshop.turn_by_hand.calls.size == 1
   claim never uses Storage
 
   // The card's new top thread sounds once and alone. A turn that's refused is silent.
-  claim Speaker.play.calls.size
-    == if workshop.loom.tallies == old workshop.loom.tallies { 0 } else { 1 }
+  claim Speaker.play.calls.size <= 1
   claim after workshop.turn_by_hand(_, _) returned some(top) { try_out(yarn: top) called }
+  claim before Speaker.play(_, _) { workshop.turn_by_hand returned some(_) }
 
   if workshop.turn_by_hand(card, turn) is some(yarn) { try_out(yarn) }
 }

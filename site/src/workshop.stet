@@ -64,7 +64,8 @@ pub fn weave() -> Row {
 pub fn unwind() { @loom.unwind() }
 
 pub fn turn_by_hand(card: Int, turn: HandTurn) -> Yarn? {
-  claim identical(@history, old @history)
+  claim identical(@history, old @history) and @belt_number == old @belt_number
+  claim @loom.belt == old @loom.belt and @loom.design == old @loom.design
 
   @loom.turn_by_hand(card, turn)
 }
