@@ -175,6 +175,16 @@ def each_yarn_in_the_basket_sounds_its_own_pitch():
         expect(loudest == yarn and levels[yarn] > RINGING, f"{yarn} was tried, but didn't ring.")
 
 
+def a_card_that_is_turned_by_hand_sounds_its_new_top_thread_alone():
+    gap = 0.8
+    turns = {"Turn card 1 forward": "F4", "Turn card 2 back": "B4", "Turn card 1 back": "C5"}
+    recording = Recording(f"{TWO_CARDS}.f-f-f-f.24.80.roll", ["New belt", *turns], gap)
+    for at, (press, top) in enumerate(turns.items(), 1):
+        levels = recording.levels(at * gap + 0.3, 0.4)
+        heard = {yarn for yarn in HERTZ if levels[yarn] > RINGING and not is_overtone(yarn, top)}
+        expect(heard == {top}, f"{press} brought up {top}, but {sorted(heard)} rang.")
+
+
 def each_row_rings_as_the_chord_of_its_colors():
     # This has a pass of the plan, its unwinding with a rethreading on the way, and another pass.
     # A yarn sounds as it's threaded, and no row damps that, so it's given time to die away.
@@ -243,6 +253,7 @@ def a_row_is_heard_though_the_next_comes_early():
 
 
 each_yarn_in_the_basket_sounds_its_own_pitch()
+a_card_that_is_turned_by_hand_sounds_its_new_top_thread_alone()
 each_row_rings_as_the_chord_of_its_colors()
 each_card_sounds_its_own_color_as_the_hand_reaches_it()
 calls_leave_no_trace_in_the_sound()
