@@ -64,12 +64,43 @@ pub fn chords_heard() -> List<List<Yarn>> {
   Speaker.play.calls.map(call => call.args.plucks.map(pluck => pluck.yarn))
 }
 
-pub fn open_on_phone(address: Str) -> BrowserTab {
+pub data Screen { width: Int, height: Int, is_touch: Bool = false }
+
+pub const phone = Screen { width: 360, height: 740, is_touch: true }
+pub const tablet = Screen { width: 768, height: 1024, is_touch: true }
+pub const desktop = Screen { width: 1280, height: 900 }
+
+pub fn open_on(screen: Screen, address: Str) -> BrowserTab {
   tab = open_blank_tab()
-  tab.add_touch_screen()
-  tab.resize(360, 740)
+  if screen.is_touch { tab.add_touch_screen() }
+  tab.resize(screen.width, screen.height)
   tab.visit(address)
   tab
+}
+
+pub fn open_on_phone(address: Str) -> BrowserTab { open_on(phone, address) }
+
+pub fn choose_pattern(tab: BrowserTab, name: Str) {
+  tab.click("Patterns")
+  tab.click(name)
+}
+
+pub fn middle_of(tab: BrowserTab, target: Str) -> (F64, F64) {
+  box = tab.bounding_box(target)
+  (box.x + box.width / 2.0, box.y + box.height / 2.0)
+}
+
+// Taps or clicks whatever is at this point of the screen.
+pub fn press_at(tab: BrowserTab, screen: Screen, point: (F64, F64)) {
+  page = tab.bounding_box(css("main"))
+  if screen.is_touch {
+    tab.finger_down(css("main"), point.0 - page.x, point.1 - page.y)
+    tab.finger_up()
+  } else {
+    tab.point_at(css("main"), point.0 - page.x, point.1 - page.y)
+    tab.pointer_down()
+    tab.pointer_up()
+  }
 }
 
 // The texts are in type of 11 pixels or more, going by a line that's 1.2 times its type's size.
