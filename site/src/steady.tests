@@ -1,7 +1,8 @@
 // What's pressed stays under the pointer, whatever its edit does to the rest of the page.
+import random
 import test_tabs { BrowserTab, css }
 import ./reading {
-  Listener, Screen, choose_pattern, desktop, middle_of, open_on, press_at, tablet, twists,
+  Listener, Screen, choose_pattern, desktop, middle_of, open_on, phone, press_at, tablet, twists,
 }
 import ./speaker { Speaker }
 
@@ -42,4 +43,48 @@ test "three presses in one place add six cards, and three more take them away" {
     for _ in 0..3 { press_at(tab, screen, point) }
     expect twists(tab).size == cards
   }
+}
+
+const screens: List<Screen> = [
+  phone,
+  tablet,
+  Screen { width: 480, height: 700 },
+  Screen { width: 1024, height: 900 },
+]
+
+// Whether the button is where it was, to within the pixel that a scroll is rounded to.
+fn stays_still(tab: BrowserTab, screen: Screen, button: Str) -> Bool {
+  tab.hover(button)
+  bring_just_in_sight(tab, screen, button)
+  before = middle_of(tab, button)
+  press_at(tab, screen, before)
+  after = middle_of(tab, button)
+  (after.0 - before.0).abs() < 1.0 and (after.1 - before.1).abs() < 1.0
+}
+
+test "no square or button of the editors is moved by its own edit, on any screen" {
+  set_time_limit(240s)
+  at = each(0..screens.size)
+  tab = open_on(screens[at], "/")
+  choose_pattern(tab, "First Lesson")
+  var rng = random.new(at), moved = List<Text>()
+  for round in 0..3 {
+    (cards, steps) = (twists(tab).size, tab.count(css("#plan button.plain")) / 4)
+    buttons = [
+      css("#threading-{rng.below(6)}-{rng.below(cards)}"),
+      css("#plan-{rng.below(4)}-{rng.below(steps)}"),
+      "More cards",
+      "More steps",
+      "Add a section",
+      "Add an entry",
+      "Add an entry",
+      "Remove entry 1",
+      ["Fewer cards", "Fewer steps", css(".sections button", showing: "Remove")][round],
+    ]
+    for button in buttons {
+      if not stays_still(tab, screens[at], button) { moved.push(button) }
+    }
+  }
+
+  expect moved == []
 }
