@@ -1,3 +1,4 @@
+import browser
 import widgets/toasts
 import widgets/tooltips
 import ./belt { Belt }
@@ -7,6 +8,7 @@ import ./loom { Loom }
 import ./ordering { Ordering }
 import ./piece { Piece }
 import ./score { Score }
+import ./steady
 import ./threading { Threading }
 import ./planning { Planning }
 import ./toolbar { Toolbar }
@@ -32,7 +34,7 @@ claim never uses Loom.unwind except [player.unwind]
 claim never uses Loom.turn_by_hand except [player.turn_by_hand]
 
 view Page() {
-  <main class="dark" on.keydown={commands.press(event)}>
+  <main class="dark" on.mount={steady.hold_buttons_in(element)} on.keydown={commands.press(event)}>
     <header>
       <hgroup>
         <h1>"Card Woven Chords"</h1>

@@ -1,4 +1,7 @@
 .sections { display: flex; flex-wrap: wrap; align-items: center; justify-content: space-between; gap: 0.5rem 1rem }
+
+/* The tabs have room for four from the start, or a new one could push its button to the next line. */
+.sections :global([role="tablist"]) { min-width: 14rem }
 .sections :global([role="tab"]) { min-width: 2.5rem; justify-content: center; font-weight: 700 }
 
 .legend { --group: var(--linen); display: flex; align-items: center; gap: 1.25rem; margin: 0; padding: 0; color: var(--muted-foreground) }

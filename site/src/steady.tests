@@ -49,7 +49,7 @@ const screens: List<Screen> = [
   phone,
   tablet,
   Screen { width: 480, height: 700 },
-  Screen { width: 1024, height: 900 },
+  Screen { width: 1024, height: 700 },
 ]
 
 // Whether the button is where it was, to within the pixel that a scroll is rounded to.
