@@ -1,6 +1,6 @@
 import test_tabs { css, open_tab, wait }
 import ./speaker { Speaker }
-import ./reading { Listener, belt_name, newest_row, twists }
+import ./reading { Listener, belt_name, choose_pattern, newest_row, open_on_phone, twists }
 
 with test_tabs, Speaker = Listener {}
 
@@ -72,4 +72,32 @@ test "a drag of the tempo shows as it goes, outlasts a woven row, and is one ste
   expect tab.value("Tempo") == "200"
   tab.click("Undo")
   expect tab.is_visible("60 rows/min") and tab.is_disabled("Undo")
+}
+
+// How far along the slider its knob is for this tempo. The slider is 128 wide, and the knob 16.
+fn knob_at(tempo: Int) -> F64 { 8.0 + 112.0 * F64(tempo - 30) / 170.0 }
+
+test "a drag that ends where it began leaves a tempo that's between the slider's stops" {
+  set_time_limit(120s)
+  tab = open_tab("/#c3e4g4a5s1-d4g3a3c5z2.fff-fbr-rrr-rrr.24.72.roll")
+  tab.point_at("Tempo", knob_at(70), 10.0)
+  tab.pointer_down()
+  for tempo in [120, 70] { tab.point_at("Tempo", knob_at(tempo), 10.0) }
+  tab.pointer_up()
+  expect tab.texts(css(".tempo")) == ["72 rows/min"] and tab.stored_keys(:local) == []
+  choose_pattern(tab, "River Harp")
+  expect tab.texts(css(".tempo")) == ["45 rows/min"]
+  tab.click("Undo")
+  expect tab.texts(css(".tempo")) == ["72 rows/min"]
+}
+
+test "a drag that the system cancels puts the knob back" {
+  set_time_limit(120s)
+  tab = open_on_phone("/")
+  tab.finger_down("Tempo", knob_at(60), 10.0)
+  tab.finger_move("Tempo", 140.0, 10.0)
+  expect tab.texts(css(".tempo")) == ["200 rows/min"]
+  tab.cancel_touch()
+  expect tab.texts(css(".tempo")) == ["60 rows/min"] and tab.value("Tempo") == "60"
+  expect tab.is_disabled("Undo")
 }
