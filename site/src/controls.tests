@@ -1,4 +1,5 @@
-import test_tabs { css, open_tab, wait }
+import random
+import test_tabs { BrowserTab, css, open_tab, wait }
 import ./speaker { Speaker }
 import ./reading { Listener, belt_name, choose_pattern, newest_row, open_on_phone, twists }
 
@@ -100,4 +101,66 @@ test "a drag that the system cancels puts the knob back" {
   tab.cancel_touch()
   expect tab.texts(css(".tempo")) == ["60 rows/min"] and tab.value("Tempo") == "60"
   expect tab.is_disabled("Undo")
+}
+
+type Ending = elsewhere | where_it_began | cancelled | scrolls_the_page
+
+// Drags the knob to `to` and then ends in this way, with `meanwhile` done on the way.
+fn drag_tempo(tab: BrowserTab, by_touch: Bool, to: Int, ending: Ending, meanwhile: fn()) {
+  from = knob_at(tab.value("Tempo").to_int() else panic("a slider holds a number"))
+  path = if ending == :where_it_began { [knob_at(to), from] } else { [knob_at(to), knob_at(to)] }
+  if ending == :scrolls_the_page {
+    tab.finger_down("Tempo", knob_at(to), 10.0)
+    tab.finger_move("Tempo", knob_at(to), -60.0)
+    meanwhile()
+    tab.finger_up()
+  } else if by_touch or ending == :cancelled {
+    tab.finger_down("Tempo", from, 10.0)
+    tab.finger_move("Tempo", path[0], 10.0)
+    meanwhile()
+    tab.finger_move("Tempo", path[1], 10.0)
+    if ending == :cancelled { tab.cancel_touch() } else { tab.finger_up() }
+  } else {
+    tab.point_at("Tempo", from, 10.0)
+    tab.pointer_down()
+    tab.point_at("Tempo", path[0], 10.0)
+    meanwhile()
+    tab.point_at("Tempo", path[1], 10.0)
+    tab.pointer_up()
+  }
+}
+
+// The label, the knob and the loom's beat all have this tempo.
+fn expect_tempo(tab: BrowserTab, tempo: Int) {
+  expect tab.texts(css(".tempo")) == ["{tempo} rows/min"]
+  expect tab.value("Tempo") == "{(tempo + 2) / 5 * 5}"
+  tab.press("w")
+  rows = Speaker.play.calls.size
+  wait(1m / tempo - 3ms)
+  expect Speaker.play.calls.size == rows
+  wait(6ms)
+  expect Speaker.play.calls.size == rows + 1
+  tab.press("w")
+}
+
+test "only a drag that's let go somewhere new changes the tempo, and what's shown is played" {
+  set_time_limit(240s)
+  (ending, by_touch) = (each(Ending.all), each(false, true))
+  var rng = random.new(2 * Int(ending) + if by_touch { 1 } else { 0 })
+
+  // A link can have a tempo that's between the slider's stops. Undo leads back to 60.
+  var tempo = 61 + 5 * rng.below(6) + rng.below(4)
+  tab = open_tab("/#c3e4g4a5s1.f-f-f-f.24.{tempo}.roll")
+  tab.set_frame_rate(10)
+  for is_undone in [false, true] {
+    to = if tempo < 120 { 160 + 5 * rng.below(9) } else { 30 + 5 * rng.below(9) }
+    drag_tempo(tab, by_touch, to, ending, () => if is_undone { tab.press("ctrl+z") })
+    tempo = if ending == :elsewhere { to } else if is_undone { 60 } else { tempo }
+    expect_tempo(tab, tempo)
+  }
+
+  // The slider still works afterward, by pointer and by key.
+  drag_tempo(tab, by_touch, 130, :elsewhere, () => {})
+  tab.press_in("Tempo", "right")
+  expect_tempo(tab, 135)
 }
