@@ -55,25 +55,53 @@ view TouchPicker() {
   </div>
 }
 
+// Where the knob was when it was pressed, and where it is now. It has a stop at every fifth tempo,
+// so `from` may only be near the design's.
+data Drag { from: Tempo, to: Tempo }
+
 // The design changes only when the slider is let go, so that a drag is one step for Undo.
 view TempoSlider() {
-  var dragged_to: Tempo? = none
+  var drag: Drag? = none
+  live dragged_to: Tempo? = if @drag is some(drag) and drag.to != drag.from {
+    drag.to
+  } else {
+    none
+  }
+
   live shown = @dragged_to else workshop.design.tempo
 
-  fn let_go(tempo: Tempo) {
-    @dragged_to = none
-    workshop.change(design => design.tempo = tempo)
+  // The browser may still report a cancelled drag as a change, so that slider is replaced.
+  var cancellations = 0
+
+  fn take_hold(knob: Str) {
+    from = Tempo(knob.to_int() else panic("a slider holds a number"))
+    @drag = Drag { from, to: from }
+  }
+
+  fn cancel() {
+    @drag = none
+    @cancellations += 1
+  }
+
+  fn let_go(tempo: Tempo?) {
+    @drag = none
+    if tempo is some(chosen) { workshop.change(design => design.tempo = chosen) }
   }
 
   <div class="tempo">
     <input
+      key={@cancellations}
       type="range"
       aria-label="Tempo"
+      aria-valuetext="{@shown} rows a minute"
       min={min_tempo}
       max={max_tempo}
       step="5"
       value={@shown}
-      on.input={@dragged_to = if value == workshop.design.tempo { none } else { value }}
+      on.pointerdown={take_hold(value)}
+      on.input={if edit @drag is some(drag) { drag.to = value }}
+      on.pointerup={let_go(@dragged_to)}
+      on.pointercancel={cancel()}
       on.change={let_go(value)}
     />
     <span>"{@shown} rows/min"</span>

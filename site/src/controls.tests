@@ -134,6 +134,7 @@ fn drag_tempo(tab: BrowserTab, by_touch: Bool, to: Int, ending: Ending, meanwhil
 fn expect_tempo(tab: BrowserTab, tempo: Int) {
   expect tab.texts(css(".tempo")) == ["{tempo} rows/min"]
   expect tab.value("Tempo") == "{(tempo + 2) / 5 * 5}"
+  expect tab.attribute("Tempo", "aria-valuetext") == "{tempo} rows a minute"
   tab.press("w")
   rows = Speaker.play.calls.size
   wait(1m / tempo - 3ms)
