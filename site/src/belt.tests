@@ -1,5 +1,8 @@
-import test_tabs { BrowserTab, css, open_tab }
-import ./reading { Listener, expect_easy_to_read, open_on_phone, yarns_in }
+import test_tabs { BrowserTab, css, open_tab, wait }
+import ./reading {
+  Listener, chords_heard, desktop, expect_easy_to_read, middle_of, newest_row, open_on,
+  open_on_phone, phone, press_at, yarns_in,
+}
 import ./speaker { Speaker }
 import ./yarn { Yarn }
 
@@ -55,6 +58,31 @@ test "the chosen row stays marked as the belt grows, and Enter plays it again" {
   expect tab.count(css(".belt .woven:nth-last-child(16) .chosen")) == 1
   tab.press("tab")
   expect tab.count(css(".belt .chosen")) == 0
+}
+
+test "a tap plays its row as the finger lifts, and a swipe scrolls the page in silence" {
+  set_time_limit(120s)
+  tab = open_on_phone("/#c3e4g4a5s1-d4g3a3c5z2.fff-fbr-rrr-rrr.24.80.roll")
+  (belt, (x, y)) = (tab.bounding_box(css(".loom")), middle_of(tab, css(".belt .newest .stitches")))
+
+  // A browser keeps a page silent until a finger has been lifted from it.
+  tab.finger_down(css(".loom"), x - belt.x, y - belt.y - 4.0)
+  expect chords_heard() == []
+  tab.finger_up()
+  expect chords_heard() == [[:c3, :g3]]
+
+  tab.finger_down(css(".loom"), x - belt.x, y - belt.y - 4.0)
+  tab.finger_move(css(".loom"), x - belt.x, y - belt.y - 200.0)
+  tab.finger_up()
+  expect tab.bounding_box(css(".loom")).y < belt.y and chords_heard().size == 1
+}
+
+test "a press in the gap at the very middle of a row plays it" {
+  set_time_limit(120s)
+  screen = each(desktop, phone)
+  tab = open_on(screen, "/")
+  press_at(tab, screen, middle_of(tab, css(".belt .newest .stitches")))
+  expect chords_heard() == [newest_row(tab)] and newest_row(tab).size == 14
 }
 
 fn is_within_belt(tab: BrowserTab, part: Str) -> Bool {
