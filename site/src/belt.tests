@@ -1,3 +1,4 @@
+import random
 import test_tabs { BrowserTab, css, open_tab, wait }
 import ./reading {
   Listener, chords_heard, desktop, expect_easy_to_read, middle_of, newest_row, open_on,
@@ -83,6 +84,73 @@ test "a press in the gap at the very middle of a row plays it" {
   tab = open_on(screen, "/")
   press_at(tab, screen, middle_of(tab, css(".belt .newest .stitches")))
   expect chords_heard() == [newest_row(tab)] and newest_row(tab).size == 14
+}
+
+type Gesture = press | press_as_a_row_is_woven | swipe | cancelled_touch
+
+test "a press anywhere on any row plays that row once, and no other gesture plays anything" {
+  set_time_limit(240s)
+  screen = each(desktop, phone)
+  tab = open_on(screen, "/#c3d3e3f3s1-c4d4e4f4z2-c5d5e5f5s3-g4a4g5a5z1.fff-fbf-frr-rrr.24.80.roll")
+  tab.set_frame_rate(10)
+  var rng = random.new(screen.width)
+  for turn in 0..20 {
+    tab.hover(css(".belt"))
+    row = ".belt .woven:nth-last-child({1 + rng.below(12)})"
+    (loom, box) = (tab.bounding_box(css(".loom")), tab.bounding_box(css("{row} .stitches")))
+
+    // A row is the middle half of its stitches, whose tips reach into the rows on either side.
+    x = box.x - loom.x + box.width * (0.25 + 0.5 * rng.float())
+    y = box.y - loom.y + box.height * (0.05 + 0.9 * rng.float())
+    gesture = Gesture.all[turn % 4]
+    (chord, heard_before) = (yarns_in(tab, row), chords_heard().size)
+    if screen.is_touch or gesture == :cancelled_touch {
+      tab.finger_down(css(".loom"), x, y)
+    } else {
+      tab.point_at(css(".loom"), x, y)
+      tab.pointer_down()
+    }
+
+    var expected = List<List<Yarn>>()
+    if gesture == :press_as_a_row_is_woven {
+      tab.press("r")
+      wait(300ms)
+      expected.push(newest_row(tab))
+    }
+
+    if gesture == :swipe {
+      (dx, dy) = [(-60.0, 0.0), (0.0, -60.0), (0.0, 60.0), (30.0, 30.0)][turn / 4 % 4]
+      if screen.is_touch {
+        tab.finger_move(css(".loom"), x + dx, y + dy)
+      } else {
+        tab.point_at(css(".loom"), x + dx, y + dy)
+      }
+    }
+
+    if gesture == :cancelled_touch {
+      tab.cancel_touch()
+    } else if screen.is_touch {
+      tab.finger_up()
+    } else {
+      tab.pointer_up()
+    }
+
+    if gesture is :press | :press_as_a_row_is_woven { expected.push(chord) }
+    expect chords_heard()[heard_before..] == expected
+  }
+}
+
+test "a press beside the cloth plays nothing, even where a cancelled touch had found a row" {
+  set_time_limit(120s)
+  tab = open_on(phone, "/#c3e4g4a5s1-d4g3a3c5z2.fff-fbr-rrr-rrr.24.80.roll")
+  (loom, point) = (tab.bounding_box(css(".loom")), middle_of(tab, css(".belt .newest .stitches")))
+  tab.finger_down(css(".loom"), point.0 - loom.x, point.1 - loom.y)
+  tab.cancel_touch()
+  tab.scroll_by(css(".belt"), 0.0, 90.0)
+  (row, belt) = (tab.bounding_box(css(".belt .newest")), tab.bounding_box(css(".belt")))
+  expect row.y + row.height < point.1 < belt.y + belt.height
+  press_at(tab, phone, point)
+  expect chords_heard() == []
 }
 
 fn is_within_belt(tab: BrowserTab, part: Str) -> Bool {
