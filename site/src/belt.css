@@ -15,6 +15,10 @@ text { fill: var(--muted-foreground); font-size: 12px; text-anchor: middle }
 
 .woven { cursor: pointer }
 .woven:hover { filter: brightness(1.25) }
+.target { fill: transparent }
+
+/* Stitches reach into the row before, and mustn't take a press that's meant for that. */
+.woven + .woven :global(.stitches) { pointer-events: none }
 
 /* A phone draws the belt at about half size. Its names are larger, and reach into the padding. */
 @media (width < 30rem) {

@@ -1,15 +1,31 @@
 // Draws the newest part of the belt, which grows at its right-hand end.
 import widgets/list_keys
 import ./chord
-import ./cloth { Stitches, lane_width, lane_y, row_length }
+import ./cloth { Stitches, lane_width, lane_y, row_length, stitch_reach }
 import ./loom { Loom, Row }
 
 const length = 700
 const rows_in_sight = length.ceil_div(row_length)
 
+// A pointer that's let go further than this many pixels from where it went down has made a swipe.
+const slack = 16.0
+
+// The row that a pointer went down on, and where on the screen that was.
+data Press { row: Row, x: F64, y: F64 }
+
 pub view Belt(loom: Loom, on.touch: Row) {
   // The number of the row that the keys last went to.
   var chosen: Int? = none
+
+  // A row is played by the click, since only then is it known not to be a swipe, and only then does
+  // a browser allow the first sound. It's noted before that, since the belt may move in between.
+  var pressed: Press? = none
+
+  fn touch_by_click(event: PointerEvent) {
+    press = @pressed.take() else return
+    moved = max((event.client_x - press.x).abs(), (event.client_y - press.y).abs())
+    if moved <= slack { on.touch(press.row) }
+  }
 
   fn touch_by_key(event: KeyEvent) {
     if event.alt or event.meta { return }
@@ -36,14 +52,20 @@ pub view Belt(loom: Loom, on.touch: Row) {
     on.keydown={touch_by_key(event)}
     on.blur={@chosen = none}
   >
-    <g class="cloth" style.translate="{-loom.rows_woven * row_length - 20}px">
+    <g
+      class="cloth"
+      role="presentation"
+      style.translate="{-loom.rows_woven * row_length - 20}px"
+      on.click={touch_by_click(event)}
+      on.pointercancel={@pressed = none}
+    >
       <Fringe loom={loom}/>
       for row in loom.belt {
         <BeltRow
           row={row}
           is_newest={row.number == loom.rows_woven}
           is_chosen={row.number == @chosen}
-          on.touch={on.touch(row)}
+          on.pointerdown={@pressed = Press { row, x: event.client_x, y: event.client_y }}
         />
       }
     </g>
@@ -65,15 +87,19 @@ view Fringe(loom: Loom) {
   </g>
 }
 
-view BeltRow(row: Row, is_newest: Bool, is_chosen: Bool, on.touch) {
+view BeltRow(row: Row, is_newest: Bool, is_chosen: Bool, ...g) {
   live edge = row.stitches.size * lane_width / 2
 
-  <g
-    class="woven"
-    class.newest={is_newest}
-    on.pointerdown={on.touch()}
-    transform="translate({row.number * row_length} 0)"
-  >
+  <g class="woven" class.newest={is_newest} transform="translate({row.number * row_length} 0)" ...>
+    // This takes the presses on the row and its marks. It reaches to the stitches' tips, until the
+    // next row's covers those.
+    <rect
+      class="target"
+      x={-row_length / 2}
+      y={-@edge - lane_width}
+      width={row_length / 2 + stitch_reach}
+      height={2 * (@edge + lane_width)}
+    />
     <Stitches row={row} is_new={is_newest}/>
     if is_chosen { <path class="chosen" d="M-7 {-@edge - 36}h14l-7 12Z"/> }
     if row.unwinds() {

@@ -64,18 +64,18 @@ test "the chosen row stays marked as the belt grows, and Enter plays it again" {
 test "a tap plays its row as the finger lifts, and a swipe scrolls the page in silence" {
   set_time_limit(120s)
   tab = open_on_phone("/#c3e4g4a5s1-d4g3a3c5z2.fff-fbr-rrr-rrr.24.80.roll")
-  (belt, (x, y)) = (tab.bounding_box(css(".loom")), middle_of(tab, css(".belt .newest .stitches")))
+  (page, (x, y)) = (tab.bounding_box(css("main")), middle_of(tab, css(".belt .newest .stitches")))
 
   // A browser keeps a page silent until a finger has been lifted from it.
-  tab.finger_down(css(".loom"), x - belt.x, y - belt.y - 4.0)
+  tab.finger_down(css("main"), x - page.x, y - page.y - 4.0)
   expect chords_heard() == []
   tab.finger_up()
   expect chords_heard() == [[:c3, :g3]]
 
-  tab.finger_down(css(".loom"), x - belt.x, y - belt.y - 4.0)
-  tab.finger_move(css(".loom"), x - belt.x, y - belt.y - 200.0)
+  tab.finger_down(css("main"), x - page.x, y - page.y - 4.0)
+  tab.finger_move(css("main"), x - page.x, y - page.y - 200.0)
   tab.finger_up()
-  expect tab.bounding_box(css(".loom")).y < belt.y and chords_heard().size == 1
+  expect tab.bounding_box(css("main")).y < page.y and chords_heard().size == 1
 }
 
 test "a press in the gap at the very middle of a row plays it" {
@@ -97,17 +97,17 @@ test "a press anywhere on any row plays that row once, and no other gesture play
   for turn in 0..20 {
     tab.hover(css(".belt"))
     row = ".belt .woven:nth-last-child({1 + rng.below(12)})"
-    (loom, box) = (tab.bounding_box(css(".loom")), tab.bounding_box(css("{row} .stitches")))
+    (page, box) = (tab.bounding_box(css("main")), tab.bounding_box(css("{row} .stitches")))
 
     // A row is the middle half of its stitches, whose tips reach into the rows on either side.
-    x = box.x - loom.x + box.width * (0.25 + 0.5 * rng.float())
-    y = box.y - loom.y + box.height * (0.05 + 0.9 * rng.float())
+    x = box.x - page.x + box.width * (0.25 + 0.5 * rng.float())
+    y = box.y - page.y + box.height * (0.05 + 0.9 * rng.float())
     gesture = Gesture.all[turn % 4]
     (chord, heard_before) = (yarns_in(tab, row), chords_heard().size)
     if screen.is_touch or gesture == :cancelled_touch {
-      tab.finger_down(css(".loom"), x, y)
+      tab.finger_down(css("main"), x, y)
     } else {
-      tab.point_at(css(".loom"), x, y)
+      tab.point_at(css("main"), x, y)
       tab.pointer_down()
     }
 
@@ -121,9 +121,9 @@ test "a press anywhere on any row plays that row once, and no other gesture play
     if gesture == :swipe {
       (dx, dy) = [(-60.0, 0.0), (0.0, -60.0), (0.0, 60.0), (30.0, 30.0)][turn / 4 % 4]
       if screen.is_touch {
-        tab.finger_move(css(".loom"), x + dx, y + dy)
+        tab.finger_move(css("main"), x + dx, y + dy)
       } else {
-        tab.point_at(css(".loom"), x + dx, y + dy)
+        tab.point_at(css("main"), x + dx, y + dy)
       }
     }
 
@@ -143,8 +143,8 @@ test "a press anywhere on any row plays that row once, and no other gesture play
 test "a press beside the cloth plays nothing, even where a cancelled touch had found a row" {
   set_time_limit(120s)
   tab = open_on(phone, "/#c3e4g4a5s1-d4g3a3c5z2.fff-fbr-rrr-rrr.24.80.roll")
-  (loom, point) = (tab.bounding_box(css(".loom")), middle_of(tab, css(".belt .newest .stitches")))
-  tab.finger_down(css(".loom"), point.0 - loom.x, point.1 - loom.y)
+  (page, point) = (tab.bounding_box(css("main")), middle_of(tab, css(".belt .newest .stitches")))
+  tab.finger_down(css("main"), point.0 - page.x, point.1 - page.y)
   tab.cancel_touch()
   tab.scroll_by(css(".belt"), 0.0, 90.0)
   (row, belt) = (tab.bounding_box(css(".belt .newest")), tab.bounding_box(css(".belt")))

@@ -7,6 +7,9 @@ import ./strum
 pub const row_length = 26
 pub const lane_width = 18
 
+// How far a stitch's tips are from the middle of its row.
+pub const stitch_reach = 22
+
 // A stitch is a leaf that reaches into the rows on either side, as a twisted thread does. The
 // strokes after the outline are its fibers.
 table outline(lean: Lean) -> Literal {
