@@ -1,7 +1,7 @@
 import test_tabs { BrowserTab, css, open_blank_tab, open_tab, wait }
 import ./reading {
-  Listener, aba_link, belt_name, chords_heard, long_link, marked, newest_row, old_link, stretches,
-  twists, yarns_in,
+  Listener, Screen, aba_link, belt_name, choose_pattern, chords_heard, long_link, marked,
+  newest_row, old_link, open_on, phone, press_at, stretches, twists, yarns_in,
 }
 import ./speaker { Speaker }
 
@@ -204,4 +204,40 @@ test "the strip follows its mark, to the end and round again, until it's scrolle
   tab.scroll_by(css("#strip-box"), 2000.0, 0.0)
   tab.press("r")
   expect marked(tab) == 2 and is_in_sight(tab, rows) and not is_in_sight(tab, 2)
+}
+
+// Weaves on to the last row of Weaver's Song, and gives the rows whose marks weren't in sight.
+fn marks_lost_in_song(tab: BrowserTab) -> List<Int> {
+  var lost = List<Int>()
+  for row in (marked(tab) else panic("a row is marked")) + 1..=60 {
+    tab.press("r")
+    if not is_in_sight(tab, row) { lost.push(row) }
+  }
+
+  expect marked(tab) == 60
+  lost
+}
+
+test "the strip goes on following its mark when a phone is turned upright" {
+  set_time_limit(120s)
+  tab = open_on(Screen { ..phone, width: 740, height: 360 }, "/")
+  choose_pattern(tab, "Weaver's Song")
+  for _ in 0..6 { tab.tap("One row") }
+  expect marked(tab) == 22 and is_in_sight(tab, 22)
+  tab.resize(360, 740)
+  expect marks_lost_in_song(tab) == []
+}
+
+test "the strip follows its mark from a chosen row that an arrow partly covers" {
+  set_time_limit(120s)
+  tab = open_on(phone, "/")
+  choose_pattern(tab, "Weaver's Song")
+  for target in ["New belt", "One row", css("#strip-box > .right button")] { tab.tap(target) }
+  arrow = tab.bounding_box(css("#strip-box > .right"))
+  rows = tab.bounding_boxes(css(".strip .woven"))
+  at = rows.find_last_where(row => row.x < arrow.x) else panic("a row is in sight")
+  expect rows[at].overlaps(arrow)
+  press_at(tab, phone, (rows[at].x + 1.0, rows[at].y + 20.0))
+  expect marked(tab) == at + 1
+  expect marks_lost_in_song(tab) == []
 }
