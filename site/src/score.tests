@@ -1,3 +1,4 @@
+import random
 import test_tabs { BrowserTab, css, open_blank_tab, open_tab, wait }
 import ./reading {
   Listener, Screen, aba_link, belt_name, choose_pattern, chords_heard, long_link, marked,
@@ -240,4 +241,63 @@ test "the strip follows its mark from a chosen row that an arrow partly covers" 
   press_at(tab, phone, (rows[at].x + 1.0, rows[at].y + 20.0))
   expect marked(tab) == at + 1
   expect marks_lost_in_song(tab) == []
+}
+
+// Whether any of the row can be seen between the arrows.
+fn shows_at_all(tab: BrowserTab, number: Int) -> Bool {
+  (box, row) = (tab.bounding_box(css("#strip-box")), tab.bounding_box(css("#strip-{number}")))
+  box.x + 16.0 < row.x + row.width and row.x < box.x + box.width - 16.0
+}
+
+fn strip_left(tab: BrowserTab) -> F64 { tab.bounding_box(css(".strip")).x }
+
+type Happening = resize | scroll | choose_at_edge | weave
+
+test "whatever happens, the strip follows its mark unless it was scrolled away, and then stays put" {
+  set_time_limit(240s)
+  seed = each(0..4)
+  screen = Screen { width: 740, height: 1400, is_touch: seed % 2 == 0 }
+  tab = open_on(screen, aba_link.replace("ABA", "ABABABAB").replace(".4.", ".2."))
+  tab.set_frame_rate(10)
+  rows = tab.count(css(".strip .woven"))
+  var rng = random.new(seed), is_scrolled_away = false
+  for _ in 0..30 {
+    mark = marked(tab) else panic("nothing here takes the mark away")
+    match Happening.all[rng.below(4)] {
+      :resize => tab.resize([320, 360, 560, 740][rng.below(4)], screen.height)
+      :scroll => {
+        before = strip_left(tab)
+        tab.scroll_by(css("#strip-box"), F64(rng.below(800) - 400), 0.0)
+        if strip_left(tab) != before { is_scrolled_away = not shows_at_all(tab, mark) }
+      }
+      :choose_at_edge => {
+        tab.hover(css("#strip-box"))
+        (box, strip) = (tab.bounding_box(css("#strip-box")), tab.bounding_box(css(".strip")))
+        (left, right) = (
+          max(box.x + 18.0, strip.x + 10.0),
+          min(box.x + box.width - 18.0, strip.x + strip.width - 10.0),
+        )
+        press_at(tab, screen, ([left, right][rng.below(2)], box.y + 20.0))
+        tab.press("w")
+        wait(600ms)
+        is_scrolled_away = false
+      }
+      :weave => for woven in mark..=mark + rng.below(4) {
+        (last, next, before) = ((woven - 1) % rows + 1, woven % rows + 1, strip_left(tab))
+        if shows_at_all(tab, last) or shows_at_all(tab, next) { is_scrolled_away = false }
+        tab.press("r")
+        expect if is_scrolled_away { strip_left(tab) == before } else { is_in_sight(tab, next) }
+      }
+    }
+  }
+}
+
+test "a window that's widened at the strip's end, and narrowed again, isn't taken for scrolling" {
+  set_time_limit(120s)
+  tab = open_on(Screen { width: 900, height: 900 }, long_link)
+  tab.click(css("#strip-405"))
+  tab.press("w")
+  for width in [360, 1200, 500, 1000, 360] { tab.resize(width, 900) }
+  tab.press("r")
+  expect is_in_sight(tab, 406)
 }
