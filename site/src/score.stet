@@ -1,14 +1,12 @@
 // Shows the whole piece as a strip, so that the effect of a change is seen before it's woven.
 import icons { Icon }
-import page
 import widgets/list_keys
 import ./cloth { Stitches, lane_width, row_length }
 import ./design { Design, letter }
+import ./following
 import ./loom { Row }
 import ./piece { Piece, count_clashes }
 import ./sideways { Sideways }
-
-const arrow_width = 16.0
 
 // `mark` is the number of the row that was last woven, and `on.choose` is given a row's number.
 pub view Score(design: Design, mark: Int?, on.choose: Int) {
@@ -18,19 +16,23 @@ pub view Score(design: Design, mark: Int?, on.choose: Int) {
   var visited = 1
   live tab_stop = min(@visited, @piece.rows.size)
 
-  // The strip follows the mark off its edge, but stays put if the player has scrolled elsewhere.
+  // When the page opens, the strip shows the start of the piece until the mark first moves.
   var first_mark = mark
-  var followed: Int? = none
+  var has_moved = false
 
   task follow_mark {
     restart on mark
 
+    if mark != @first_mark { @has_moved = true }
     number = mark else return
-    if @followed is none and number == @first_mark { return }
     await next_draw()
-    was_in_sight = @followed.map(last => not is_hidden(last)) else true
-    @followed = number
-    if was_in_sight and is_hidden(number) { scroll_to(number) }
+    following.note_mark(number)
+    if @has_moved { following.keep_up() }
+  }
+
+  fn choose(number: Int) {
+    following.resume()
+    on.choose(number)
   }
 
   fn move_focus(event: KeyEvent) {
@@ -42,7 +44,7 @@ pub view Score(design: Design, mark: Int?, on.choose: Int) {
   }
 
   <section class="score" aria-label="The whole piece">
-    <Sideways id="strip">
+    <Sideways id="strip" on.scroll={following.note_scrolling()}>
       <div
         class="strip"
         role="group"
@@ -58,7 +60,7 @@ pub view Score(design: Design, mark: Int?, on.choose: Int) {
                   aria-current={row.number == mark}
                   tabindex={if row.number == @tab_stop { 0 } else { -1 }}
                   on.focus={@visited = row.number}
-                  on.click={on.choose(row.number)}
+                  on.click={choose(row.number)}
                 />
               }
             </div>
@@ -73,19 +75,6 @@ pub view Score(design: Design, mark: Int?, on.choose: Int) {
       <small class="muted">"Press any row to play from there."</small>
     </div>
   </section>
-}
-
-// Whether the row has been scrolled out of its box, or under one of the arrows.
-fn is_hidden(number: Int) -> Bool {
-  box = page.rect("#strip-box") else return false
-  row = page.rect("#strip-{number}") else return false
-  row.x < box.x + arrow_width or row.x + row.width > box.x + box.width - arrow_width
-}
-
-fn scroll_to(number: Int) {
-  strip = page.rect(".strip") else return
-  row = page.rect("#strip-{number}") else return
-  Window.scroll("strip-box", (row.x - strip.x - arrow_width).to_int() else return, 0)
 }
 
 view StripRow(row: Row, ...button) {

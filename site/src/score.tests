@@ -1,7 +1,7 @@
 import random
 import test_tabs { BrowserTab, css, open_blank_tab, open_tab, wait }
 import ./reading {
-  Listener, Screen, aba_link, belt_name, choose_pattern, chords_heard, long_link, marked,
+  Listener, Screen, aba_link, belt_name, choose_pattern, chords_heard, desktop, long_link, marked,
   newest_row, old_link, open_on, phone, press_at, stretches, twists, yarns_in,
 }
 import ./speaker { Speaker }
@@ -294,10 +294,21 @@ test "whatever happens, the strip follows its mark unless it was scrolled away, 
 
 test "a window that's widened at the strip's end, and narrowed again, isn't taken for scrolling" {
   set_time_limit(120s)
-  tab = open_on(Screen { width: 900, height: 900 }, long_link)
+  tab = open_on(desktop, long_link)
   tab.click(css("#strip-405"))
   tab.press("w")
   for width in [360, 1200, 500, 1000, 360] { tab.resize(width, 900) }
   tab.press("r")
   expect is_in_sight(tab, 406)
+}
+
+test "choosing a row that's wholly in sight doesn't scroll the strip" {
+  set_time_limit(120s)
+  tab = open_on(desktop, long_link)
+  tab.scroll_by(css("#strip-box"), 1600.0, 0.0)
+  (box, before) = (tab.bounding_box(css("#strip-box")), strip_left(tab))
+  rows = tab.bounding_boxes(css(".strip .woven"))
+  first = rows.find_where(row => row.x >= box.x + 16.0) else panic("a row is in sight")
+  press_at(tab, desktop, (rows[first].x + 8.0, rows[first].y + 8.0))
+  expect marked(tab) == first + 1 and strip_left(tab) == before
 }

@@ -6,11 +6,11 @@ import icons { Icon }
 const stride = 240
 
 // It reaches into the padding of the panel that it's in.
-pub view Sideways(id: Literal, children: view()) {
+pub view Sideways(id: Literal, children: view(), ...div) {
   fn scroll_by(pixels: Int) { document.element("div#{id}-box").scroll_by(pixels, 0) }
 
   // The arrows are left out for the keyboard, since the box scrolls to wherever the focus goes.
-  <div class="sideways" id="{id}-box">
+  <div class="sideways" id="{id}-box" ...>
     <div class="more left" aria-hidden="true">
       <button class="plain" aria-label="Scroll left" tabindex="-1" on.click={scroll_by(-stride)}>
         <Icon name={icons.chevron_left}/>
