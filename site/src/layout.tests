@@ -41,3 +41,20 @@ test "at 960 by 900, the newest row, every card and Weave are on the screen toge
     expect box.y >= 0.0 and box.y + box.height <= 900.0
   }
 }
+
+test "at every width the loom can be read, and touched on a touch screen" {
+  set_time_limit(240s)
+  is_touch = each(false, true)
+  tab = open_on(Screen { ..desktop, is_touch }, each("/", widest))
+
+  // A layout is likeliest to fail just before or after it changes, which it does at a round width.
+  for round in [361, 416, 480, 560, 640, 704, 768, 864, 960, 1024, 1152, 1280, 1920] {
+    for width in [round - 1, round] {
+      tab.resize(width, 900)
+      expect_readable(tab)
+      if is_touch { expect_easy_to_touch(tab) }
+      (belt, warp) = (tab.bounding_box(css(".belt")), tab.bounding_box(css(".warp")))
+      if width >= 1280 { expect belt.y == warp.y and belt.x + belt.width <= warp.x }
+    }
+  }
+}
