@@ -21,10 +21,16 @@ h2 { font-size: 1.375rem }
 
 .panel { border: 1px solid var(--seam); border-radius: 14px; background: var(--panel) }
 
-.bench { display: flex; flex-direction: column; overflow: hidden }
+.bench { container-type: inline-size; display: flex; flex-direction: column; overflow: hidden }
 
-/* The columns are in the ratio of the two drawings' lengths, so that their threads meet. */
-.loom { display: grid; grid-template-columns: minmax(0, 700fr) minmax(0, 520fr); padding: 0.25rem 0.25rem 0 0; background: radial-gradient(ellipse at 55% 50%, #33271f, #17110e 85%) }
+/* --unit is one unit of both drawings, so that their threads meet. They're 700 and 520 long, but
+   never shrink to fit: a narrower window has shorter ropes, and then shows less of the belt. */
+.loom { --least-unit: 1px; --unit: max(var(--least-unit), 100cqw / 1220); display: grid; grid-template-columns: minmax(0, calc(700 * var(--unit))) minmax(calc(440 * var(--unit)), 1fr); padding: 0.25rem 0.25rem 0 0; background: radial-gradient(ellipse at 55% 50%, #33271f, #17110e 85%) }
+
+/* A finger needs each card's lane to be 24 pixels high, and the narrowest lanes are 22 units. */
+@media (any-pointer: coarse) {
+  .loom { --least-unit: 1.1px }
+}
 
 .editors { display: grid; grid-template-columns: repeat(auto-fit, minmax(min(36rem, 100%), 1fr)); gap: 1rem }
 .editor { display: flex; flex-direction: column; gap: 0.875rem; padding: 1rem }
@@ -40,9 +46,9 @@ h2 { font-size: 1.375rem }
   .loom * { transition: none !important; animation: none !important }
 }
 
-/* The drawings are stacked where they'd be too small to read side by side, or to touch. */
-@media (width < 40rem), (pointer: coarse) and (width < 60rem) {
-  .loom { grid-template: minmax(13rem, auto) auto / minmax(0, 1fr) }
+/* The drawings are stacked where too little of the belt would show beside the cards. */
+@media (width < 48rem), (any-pointer: coarse) and (width < 60rem) {
+  .loom { --unit: 1.1px; grid-template-columns: minmax(0, 1fr) }
 }
 
 @media (width < 40rem) {

@@ -1,11 +1,14 @@
 // Draws the newest part of the belt, which grows at its right-hand end.
+import browser
 import widgets/list_keys
 import ./chord
 import ./cloth { Stitches, lane_width, lane_y, row_length, stitch_reach }
 import ./loom { Loom, Row }
 
 const length = 700
-const rows_in_sight = length.ceil_div(row_length)
+
+// How far the middle of the newest row is from the drawing's right-hand end.
+const margin = 20
 
 // A pointer that's let go further than this many pixels from where it went down has made a swipe.
 const slack = 16.0
@@ -29,7 +32,7 @@ pub view Belt(loom: Loom, on.touch: Row) {
 
   fn touch_by_key(event: KeyEvent) {
     if event.alt or event.meta { return }
-    rows = loom.belt[max(loom.belt.size - rows_in_sight, 0)..]
+    rows = loom.belt[max(loom.belt.size - rows_in_sight(), 0)..]
     from = rows.find_where(row => row.number == @chosen)
     to = match list_keys.move_for(event.key, :row) {
       some(move) => list_keys.item_after(move, from, rows.size, :stop, _ => true)
@@ -55,7 +58,7 @@ pub view Belt(loom: Loom, on.touch: Row) {
     <g
       class="cloth"
       role="presentation"
-      style.translate="{-loom.rows_woven * row_length - 20}px"
+      style.translate="{-loom.rows_woven * row_length - margin}px"
       on.click={touch_by_click(event)}
       on.pointercancel={@pressed = none}
     >
@@ -70,6 +73,14 @@ pub view Belt(loom: Loom, on.touch: Row) {
       }
     </g>
   </svg>
+}
+
+// A narrow box cuts off the oldest rows. This counts those whose middles show.
+fn rows_in_sight() -> Int {
+  belt = document.element("svg.belt")
+  to_screen = belt.get_screen_ctm() else panic("the belt has the focus, so it's drawn")
+  shown = ((to_screen.e - belt.get_bounding_client_rect().x) / to_screen.a).to_int_clamped(0, length)
+  (shown - margin) / row_length + 1
 }
 
 // Before the first row, the loose threads are gathered into a knot on a ring.

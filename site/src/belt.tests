@@ -1,7 +1,7 @@
 import random
 import test_tabs { BrowserTab, css, open_tab, wait }
 import ./reading {
-  Listener, chords_heard, desktop, expect_easy_to_read, middle_of, newest_row, open_on,
+  Listener, chords_heard, desktop, expect_easy_to_read, long_link, middle_of, newest_row, open_on,
   open_on_phone, phone, press_at, yarns_in,
 }
 import ./speaker { Speaker }
@@ -49,6 +49,20 @@ test "the keyboard plays each row that's in sight, just as a touch does" {
   heard = Speaker.play.calls[rows..].map(call => call.args.plucks)
   expect heard.size == 2 * in_sight
   expect heard[..in_sight] == heard[in_sight..]
+}
+
+test "Home goes to the oldest row that's in sight, however much of the belt a window shows" {
+  set_time_limit(120s)
+  tab = open_tab(long_link)
+  tab.click(css("#strip-60"))
+  tab.press("w")
+  wait(1s)
+  for width in [360, 480, 768, 960, 1280] {
+    tab.resize(width, 900)
+    tab.press_in(css(".belt"), "home")
+    (belt, mark) = (tab.bounding_box(css(".belt")), middle_of(tab, css(".belt .chosen")))
+    expect belt.x <= mark.0 <= belt.x + 26.0
+  }
 }
 
 test "the chosen row stays marked as the belt grows, and Enter plays it again" {

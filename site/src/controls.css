@@ -8,7 +8,7 @@
 .tempo input { width: 100%; height: 1.25rem; min-height: 0 }
 
 /* On a phone the drawings are stacked, so the buttons go above them to stay on the first screen. */
-@media (width < 40rem), (pointer: coarse) and (width < 60rem) {
+@media (width < 48rem), (any-pointer: coarse) and (width < 60rem) {
   .controls { order: -1; border-top: 0 }
   .controls > button { flex: 1 1 40% }
   .doing { order: 1; margin: 0 }

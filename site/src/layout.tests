@@ -10,7 +10,10 @@ const widest = "/#{List.filled_by(16, at => "{["g3", "b3", "d4", "a4"][at % 4].r
 
 fn expect_readable(tab: BrowserTab) {
   expect_easy_to_read(tab, ".warp :is(.heading, .tally, .twist)", ".warp")
-  expect_easy_to_read(tab, ".belt text", ".belt")
+  expect_easy_to_read(tab, ".belt .woven:nth-last-child(-n + 9) text", ".belt")
+
+  // Older rows leave by the belt's left-hand end.
+  expect_easy_to_read(tab, ".belt text", ".belt", may_run_off_left: true)
   expect not tab.overflows_horizontally(css("html"))
 }
 

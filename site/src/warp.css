@@ -1,8 +1,8 @@
-/* --unit is one unit of the drawings. Beside the belt, the warp is 520 of them by 400. */
-.warp { --unit: calc(100cqw / 520); container-type: inline-size; display: flex; align-items: center; aspect-ratio: 520 / 400 }
+/* --unit is one unit of the drawings, which the loom sets. */
+.warp { display: flex; align-items: center; height: calc(400 * var(--unit)) }
 .cards { flex: none; width: calc(188 * var(--unit)); height: calc(400 * var(--unit)); margin-block: calc(-200 * var(--unit)); overflow: visible; pointer-events: none }
 
-.lanes { position: relative; flex: 1; display: grid; grid-template-columns: minmax(0, 1fr) repeat(5, auto); color: var(--muted-foreground); font-size: calc(11 * var(--unit)); font-variant-numeric: tabular-nums; line-height: 1.2; text-align: right; white-space: nowrap }
+.lanes { position: relative; flex: 1; display: grid; grid-template-columns: minmax(0, 1fr) repeat(5, auto); color: var(--muted-foreground); font-size: max(12px, 11 * var(--unit)); font-variant-numeric: tabular-nums; line-height: 1.2; text-align: right; white-space: nowrap }
 .lane { display: grid; grid-column: 1 / -1; grid-template-columns: subgrid; align-items: center; height: calc(var(--spacing) * var(--unit)) }
 .heading { position: absolute; right: 5.6em; bottom: calc(100% + 0.3em) }
 
@@ -39,9 +39,9 @@ button[aria-disabled="true"] { background: none; color: var(--linen); opacity: 0
 .shuttle path { fill: #b07c48; stroke: #4c331c }
 .shuttle rect { fill: var(--linen) }
 
-/* Under the belt it doesn't shrink to fit, so the counts can be read and each lane is 24 pixels high or more. */
-@media (width < 40rem), (pointer: coarse) and (width < 60rem) {
-  .warp { --unit: 1.1px; aspect-ratio: auto; padding-block: 1.75rem }
+/* Under the belt, it's only as high as its cards need. */
+@media (width < 48rem), (any-pointer: coarse) and (width < 60rem) {
+  .warp { height: auto; padding-block: 1.75rem }
 }
 
 /* A phone makes room for that by showing less of the threads before the cards. */
