@@ -79,8 +79,9 @@ pub view Belt(loom: Loom, on.touch: Row) {
 fn rows_in_sight() -> Int {
   belt = document.element("svg.belt")
   to_screen = belt.get_screen_ctm() else panic("the belt has the focus, so it's drawn")
-  shown = ((to_screen.e - belt.get_bounding_client_rect().x) / to_screen.a).to_int_clamped(0, length)
-  (shown - margin) / row_length + 1
+  (right_end, scale) = (to_screen.e, to_screen.a)
+  shown = (right_end - belt.get_bounding_client_rect().x) / scale
+  (shown.to_int_clamped(0, length) - margin) / row_length + 1
 }
 
 // Before the first row, the loose threads are gathered into a knot on a ring.

@@ -105,7 +105,12 @@ pub fn press_at(tab: BrowserTab, screen: Screen, point: (F64, F64)) {
 
 // The texts are in type of 11 pixels or more, going by a line that's 1.2 times its type's size.
 // Each is wholly inside the frame, and clear of the others.
-pub fn expect_easy_to_read(tab: BrowserTab, texts: Str, frame: Str, may_run_off_left: Bool = false) {
+pub fn expect_easy_to_read(
+  tab: BrowserTab,
+  texts: Str,
+  frame: Str,
+  may_run_off_left: Bool = false,
+) {
   (boxes, outer) = (tab.bounding_boxes(css(texts)), tab.bounding_box(css(frame)))
   for at, box in boxes {
     expect box.height >= 11.0 * 1.2
