@@ -1,4 +1,5 @@
 import test_tabs { css, open_tab }
+import ./samples { two_cards }
 
 with test_tabs
 
@@ -28,7 +29,7 @@ test "the page survives random use" {
 
 test "the page survives random use of four sections and eight entries, and fits a phone" {
   set_time_limit(240s)
-  tab = open_tab("/#c3e4g4a5s1-d4g3a3c5z2.f-b-r-r_fr-bb-rr-rr_b-f-r-r_r-r-r-r.ABCDABCD.2.80.roll")
+  tab = open_tab("/#{two_cards}.f-b-r-r_fr-bb-rr-rr_b-f-r-r_r-r-r-r.ABCDABCD.2.80.roll")
   tab.resize(320, 740)
   expect not tab.overflows_horizontally(css("html"))
   tab.run_random_steps(60)

@@ -1,9 +1,10 @@
 import random
 import test_tabs { BrowserTab, css, open_tab, wait }
 import ./reading {
-  Listener, chords_heard, desktop, expect_easy_to_read, long_link, middle_of, newest_row, open_on,
+  Listener, chords_heard, desktop, expect_easy_to_read, middle_of, newest_row, open_on,
   open_on_phone, phone, press_at, yarns_in,
 }
+import ./samples { long_link, two_cards_link }
 import ./speaker { Speaker }
 import ./yarn { Yarn }
 
@@ -77,7 +78,7 @@ test "the chosen row stays marked as the belt grows, and Enter plays it again" {
 
 test "a tap plays its row as the finger lifts, and a swipe scrolls the page in silence" {
   set_time_limit(120s)
-  tab = open_on_phone("/#c3e4g4a5s1-d4g3a3c5z2.fff-fbr-rrr-rrr.24.80.roll")
+  tab = open_on_phone(two_cards_link())
   (page, (x, y)) = (tab.bounding_box(css("main")), middle_of(tab, css(".belt .newest .stitches")))
 
   // A browser keeps a page silent until a finger has been lifted from it.
@@ -156,7 +157,7 @@ test "a press anywhere on any row plays that row once, and no other gesture play
 
 test "a press beside the cloth plays nothing, even where a cancelled touch had found a row" {
   set_time_limit(120s)
-  tab = open_on(phone, "/#c3e4g4a5s1-d4g3a3c5z2.fff-fbr-rrr-rrr.24.80.roll")
+  tab = open_on(phone, two_cards_link())
   (page, point) = (tab.bounding_box(css("main")), middle_of(tab, css(".belt .newest .stitches")))
   tab.finger_down(css("main"), point.0 - page.x, point.1 - page.y)
   tab.cancel_touch()

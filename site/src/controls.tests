@@ -1,7 +1,8 @@
 import random
 import test_tabs { BrowserTab, css, open_tab, wait }
-import ./speaker { Speaker }
 import ./reading { Listener, belt_name, choose_pattern, newest_row, open_on_phone, twists }
+import ./samples { two_cards_link }
+import ./speaker { Speaker }
 
 with test_tabs, Speaker = Listener {}
 
@@ -80,7 +81,7 @@ fn knob_at(tempo: Int) -> F64 { 8.0 + 112.0 * F64(tempo - 30) / 170.0 }
 
 test "a drag that ends where it began leaves a tempo that's between the slider's stops" {
   set_time_limit(120s)
-  tab = open_tab("/#c3e4g4a5s1-d4g3a3c5z2.fff-fbr-rrr-rrr.24.72.roll")
+  tab = open_tab(two_cards_link(tempo: 72))
   tab.point_at("Tempo", knob_at(70), 10.0)
   tab.pointer_down()
   for tempo in [120, 70] { tab.point_at("Tempo", knob_at(tempo), 10.0) }

@@ -3,13 +3,11 @@ import test_tabs { BrowserTab, css, open_tab, wait }
 import ./reading {
   Listener, belt_name, chords_heard, marked, newest_row, open_on_phone, stretches, yarns_in,
 }
+import ./samples { order_link, resting_link, two_cards_link }
 import ./speaker { Speaker }
 import ./yarn { Yarn }
 
 with test_tabs, Speaker = Listener {}
-
-const two_cards = "/#c3e4g4a5s1-d4g3a3c5z2.fff-fbr-rrr-rrr.24.80.roll"
-const aba = "/#c3e4g4a5s1-d4g3a3c5z2.fff-fbr-rrr-rrr_fr-bb-rr-rr.ABA.24.80.roll"
 
 fn after_rows(link: Str, rows: Int) -> BrowserTab {
   tab = open_tab(link)
@@ -37,7 +35,7 @@ fn counts(tab: BrowserTab) -> List<Text> {
 }
 
 test "a turn forward shows and sounds the new top thread, and moves nothing else" {
-  tab = after_rows(two_cards, 1)
+  tab = after_rows(two_cards_link(), 1)
   expect tab.is_checked("Mirror my changes")
   tab.click("Turn card 1 forward")
   expect tab.texts(css(".note")) == ["G4", "G3"] and counts(tab) == ["2 − 0 = +2", "1 − 0 = +1"]
@@ -48,7 +46,7 @@ test "a turn forward shows and sounds the new top thread, and moves nothing else
 }
 
 test "the thread sounds just as that yarn does when it's tried out" {
-  tab = after_rows(two_cards, 1)
+  tab = after_rows(two_cards_link(), 1)
   tab.click("Turn card 1 forward")
   tab.click("Yarn G4")
   (turned, tried) = (Speaker.play.calls[1].args, Speaker.play.calls[2].args)
@@ -56,21 +54,21 @@ test "the thread sounds just as that yarn does when it's tried out" {
 }
 
 test "each turn back is heard and counted" {
-  tab = after_rows(two_cards, 1)
+  tab = after_rows(two_cards_link(), 1)
   for _ in 0..2 { tab.click("Turn card 2 back") }
   expect chords_heard()[1..] == [[:d4], [:c5]] and counts(tab) == ["1 − 0 = +1", "1 − 2 = −1"]
   expect next_rows(tab, 2) == [[:g4, :a3], [:a5, :a3]]
 }
 
 test "a turn forward and a turn back leave only their counts" {
-  tab = after_rows(two_cards, 1)
+  tab = after_rows(two_cards_link(), 1)
   tab.click("Turn card 1 forward")
   tab.click("Turn card 1 back")
   expect counts(tab)[0] == "2 − 1 = +1" and next_rows(tab, 2) == [[:g4, :d4], [:a5, :d4]]
 }
 
 test "a loom that's playing keeps its beat" {
-  tab = after_rows(two_cards, 0)
+  tab = after_rows(two_cards_link(), 0)
   tab.click("Weave")
   wait(400ms)
   tab.click("Turn card 1 forward")
@@ -81,12 +79,12 @@ test "a loom that's playing keeps its beat" {
 }
 
 test "it's no change to the design, and playing from the strip forgets it" {
-  tab = after_rows(two_cards, 1)
+  tab = after_rows(two_cards_link(), 1)
   before = stretches(tab)
   tab.click("Turn card 1 forward")
-  expect tab.stored_keys(:local) == [] and tab.address() == two_cards
+  expect tab.stored_keys(:local) == [] and tab.address() == two_cards_link()
   tab.click("Share")
-  expect (tab.copied() else "").ends_with(two_cards)
+  expect (tab.copied() else "").ends_with(two_cards_link())
   expect stretches(tab) == before and yarns_in(tab, "#strip-2") == [:g4, :d4]
   tab.click(css("#strip-2"))
   expect chords_heard()[2..] == [[:g4, :d4]] and counts(tab)[0] == "2 − 0 = +2"
@@ -97,7 +95,7 @@ test "it's no change to the design, and playing from the strip forgets it" {
 }
 
 test "an edit and its Undo keep the turn, and New belt and a reload forget it" {
-  tab = after_rows(two_cards, 1)
+  tab = after_rows(two_cards_link(), 1)
   tab.click("Harp")
   tab.click("Turn card 2 back")
   tab.click("Undo")
@@ -111,7 +109,7 @@ test "an edit and its Undo keep the turn, and New belt and a reload forget it" {
 
 test "a hand stops at 24 and shows it, but the plan goes on, and a hand can bring the card back" {
   set_time_limit(120s)
-  tab = after_rows(two_cards, 1)
+  tab = after_rows(two_cards_link(), 1)
   for _ in 0..23 { tab.click("Turn card 1 forward") }
   expect counts(tab)[0] == "24 − 0 = +24" and tab.texts(css(".note"))[0] == "C3"
   expect tab.is_disabled("Turn card 1 forward")
@@ -127,7 +125,7 @@ test "a hand stops at 24 and shows it, but the plan goes on, and a hand can brin
 }
 
 test "the loom keeps its entry and its step" {
-  tab = after_rows(aba, 4)
+  tab = after_rows(order_link("ABA", limit: 24), 4)
   expect newest_row(tab) == [:c3, :c5]
   tab.click("Turn card 2 forward")
   expect chords_heard()[4..] == [[:d4]] and counts(tab)[1] == "2 − 2 = 0"
@@ -137,7 +135,7 @@ test "the loom keeps its entry and its step" {
 }
 
 test "a turn just before a longer order is unwound, and the strip's mark then comes back" {
-  tab = after_rows(aba, 0)
+  tab = after_rows(order_link("ABA", limit: 24), 0)
   tab.click("Turn card 1 back")
   expect tab.texts(css(".doing")) == ["Entry 1 is next. Unwinding, with 1 row to go."]
   expect tab.is_visible("Weave") and next_rows(tab, 2) == [[:c3, :d4], [:e4, :g3]]
@@ -147,7 +145,7 @@ test "a turn just before a longer order is unwound, and the strip's mark then co
 }
 
 test "an unwinding that's playing ends at zero, though a card is turned on the way" {
-  tab = after_rows(two_cards, 3)
+  tab = after_rows(two_cards_link(), 3)
   tab.click("Unwind now")
   wait(100ms)
   for _ in 0..3 { tab.click("Turn card 2 back") }
@@ -157,13 +155,10 @@ test "an unwinding that's playing ends at zero, though a card is turned on the w
 }
 
 test "the help explains it" {
-  tab = open_tab(two_cards)
+  tab = open_tab(two_cards_link())
   tab.click("How it works")
   expect tab.has_text(css("dialog"), "give just that card a quarter turn")
 }
-
-// No card turns but by hand.
-const sixteen_cards = "/#{List<Text>.filled(16, "c3e4g4a5s1").join("-")}.r-r-r-r.24.80.roll"
 
 fn expect_only_turned(tab: BrowserTab, card: Int, reads: Str) {
   expect counts(tab)
@@ -174,7 +169,7 @@ fn expect_only_turned(tab: BrowserTab, card: Int, reads: Str) {
 
 test "each of sixteen cards can be turned either way by keyboard alone" {
   set_time_limit(120s)
-  tab = open_tab(sixteen_cards)
+  tab = open_tab(resting_link)
   tab.press_in(css(".belt"), "tab")
   for card in 1..=16 {
     tab.press("enter")
@@ -196,7 +191,7 @@ test "each of sixteen cards can be turned either way by keyboard alone" {
 
 test "a button keeps the focus as a row is woven, and as its card reaches the limit" {
   set_time_limit(120s)
-  tab = open_tab(two_cards)
+  tab = open_tab(two_cards_link())
   tab.press_in("Turn card 1 forward", "r")
   for _ in 0..9 { tab.press("enter") }
   expect counts(tab)[0] == "24 − 0 = +24" and tab.is_focused("Turn card 1 forward")
@@ -205,7 +200,7 @@ test "a button keeps the focus as a row is woven, and as its card reaches the li
 }
 
 test "the buttons keep one stop for Tab when cards are taken away" {
-  tab = open_tab(sixteen_cards)
+  tab = open_tab(resting_link)
   tab.click("Turn card 16 back")
   tab.click("Fewer cards")
   expect tab.count(css(".lane [tabindex='0']")) == 1
@@ -213,7 +208,7 @@ test "the buttons keep one stop for Tab when cards are taken away" {
 
 test "on a phone, each of sixteen cards can be turned either way by touch" {
   set_time_limit(120s)
-  tab = open_on_phone(sixteen_cards)
+  tab = open_on_phone(resting_link)
   for card in 1..=16 {
     tab.tap("Turn card {card} forward")
     expect_only_turned(tab, card, "1 − 0 = +1")

@@ -1,11 +1,10 @@
 import random
 import test_tabs { BrowserTab, css, open_blank_tab, open_tab }
 import ./reading { Listener }
+import ./samples { friends_link }
 import ./speaker { Speaker }
 
 with test_tabs, Speaker = Listener {}
-
-const friends_link = "/#c3e4g4a5s1.fb-ff-rr-rr.16.80.roll"
 
 // The design that the page shows, as it's written in a link.
 fn shown(tab: BrowserTab) -> Text {

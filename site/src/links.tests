@@ -1,10 +1,9 @@
 import test_tabs { css, open_blank_tab, open_tab }
 import ./reading { Listener, twists }
+import ./samples { friends_link }
 import ./speaker { Speaker }
 
 with test_tabs, Speaker = Listener {}
-
-const friends_link = "/#c3e4g4a5s1.fb-ff-rr-rr.16.80.roll"
 
 fn first_hole() -> Text { css("#threading-0-0") }
 

@@ -2,8 +2,8 @@ import random { Rng }
 import ./card { Card, Turn }
 import ./chord
 import ./design { Plan }
-import ./notation
 import ./piece { Piece }
+import ./samples { song }
 
 // The first card gains two quarter turns in each pass, and the second loses one.
 const drifting = Design {
@@ -69,12 +69,7 @@ test "only the newest rows are kept, but every turn is counted" {
   expect loom.tallies[0].forward == 51 and loom.tallies[0].back == 48
 }
 
-// Section A leaves twists of +3 and 0.
-fn song(rest: Str) -> Design {
-  notation.parse("c3e4g4a5s1-d4g3a3c5z2.fff-fbr-rrr-rrr{rest}.80.roll")
-    else panic("it's misspelled")
-}
-
+// Section A leaves twists of +3 and 0. B adds +1 and −2, which meets the limit.
 const aba = song("_fr-bb-rr-rr.ABA.4")
 
 // How many rows of unwinding come next, and then the entry and the step that follow them.

@@ -1,5 +1,6 @@
 import test_tabs { BrowserTab, css, open_blank_tab, open_tab, wait }
-import ./reading { Listener, aba_link, belt_name, newest_row, old_link, stretches, twists }
+import ./reading { Listener, belt_name, newest_row, stretches, twists }
+import ./samples { order_link, two_cards_link }
 import ./speaker { Speaker }
 
 with test_tabs, Speaker = Listener {}
@@ -30,7 +31,7 @@ fn weave(tab: BrowserTab, rows: Int) {
 }
 
 test "an order has from one entry to eight, and any can be changed or removed" {
-  tab = open_tab(old_link)
+  tab = open_tab(two_cards_link(limit: 4))
   expect order_of(tab) == "A" and tab.is_disabled("Remove entry 1")
   tab.click("Add a section")
   for _ in 0..7 { tab.click("Add an entry") }
@@ -48,7 +49,7 @@ test "an order has from one entry to eight, and any can be changed or removed" {
 }
 
 test "sections and an order that were built by hand outlast a reload, and go in a link" {
-  tab = open_tab(old_link)
+  tab = open_tab(two_cards_link(limit: 4))
   tab.click("Add a section")
   tab.click("Fewer steps")
   for square in ["0-1", "0-1", "1-0"] { tab.click(css("#plan-{square}")) }
@@ -57,7 +58,7 @@ test "sections and an order that were built by hand outlast a reload, and go in 
   tab.reload()
   tab.click("Share")
   link = "/#{(tab.copied() else "").cut('#').1 else ""}"
-  expect link == aba_link
+  expect link == order_link("ABA", limit: 4)
   for page in [tab, open_tab(link, browser: "friend")] {
     expect order_of(page) == "ABA"
     expect stretches(page) == ["A 3", "B 2", "Unwinding 4", "A 3", "Unwinding 3"]
@@ -68,7 +69,7 @@ test "sections and an order that were built by hand outlast a reload, and go in 
 }
 
 test "old saved designs open as section A alone, including those that Undo reaches" {
-  (older, newer) = ("c3e4g4a5s1.f-f-f-f.2.80.roll", old_link[2..])
+  (older, newer) = ("c3e4g4a5s1.f-f-f-f.2.80.roll", two_cards_link(limit: 4)[2..])
   tab = open_blank_tab()
   tab.store(:local, "card-woven-chords.design", "\"{newer}\"")
   tab.store(:local, "card-woven-chords.recent", "\{\"texts\":[\"{older}\",\"{newer}\"]}")
@@ -79,13 +80,13 @@ test "old saved designs open as section A alone, including those that Undo reach
 }
 
 test "a link with a bad order is refused like any damaged one" {
-  tab = open_tab(aba_link.replace("ABA", each("", "ABABABABA", "ABC")))
+  tab = open_tab(order_link(each("", "ABABABABA", "ABC"), limit: 4))
   expect tab.is_visible("That link's design is damaged, so it wasn't opened.")
   expect twists(tab).size == 14
 }
 
 test "the entry that's being woven is shown, and none is in an unwinding" {
-  tab = after_rows(aba_link, 0)
+  tab = after_rows(order_link("ABA", limit: 4), 0)
   expect being_woven(tab) == "none"
   for (rows, lit, words) in [
     (3, "Entry 1", "Entry 1 of 3."),
@@ -106,7 +107,7 @@ test "the entry that's being woven is shown, and none is in an unwinding" {
 }
 
 test "adding a second entry between passes unwinds, and then the first entry follows" {
-  tab = after_rows(old_link, 3)
+  tab = after_rows(two_cards_link(limit: 4), 3)
   tab.click("Add an entry")
   expect twists(tab) == ["+3", "0"] and tab.is_visible("Unwinding, with 3 rows to go.")
   weave(tab, 4)
@@ -114,7 +115,7 @@ test "adding a second entry between passes unwinds, and then the first entry fol
 }
 
 test "after Unwind now, the entry that was broken off starts again" {
-  tab = after_rows(aba_link, 4)
+  tab = after_rows(order_link("ABA", limit: 4), 4)
   tab.click("Unwind now")
   wait(2500ms)
   expect belt_name(tab) == "A belt of 8 rows" and twists(tab) == ["0", "0"]
@@ -124,7 +125,7 @@ test "after Unwind now, the entry that was broken off starts again" {
 }
 
 test "removing the step that's due ends its entry, and the unwinding and the next entry follow" {
-  tab = after_rows(aba_link, 4)
+  tab = after_rows(order_link("ABA", limit: 4), 4)
   tab.click("Section B")
   tab.click("Fewer steps")
   expect tab.is_visible("Unwinding, with 4 rows to go.")
@@ -133,7 +134,7 @@ test "removing the step that's due ends its entry, and the unwinding and the nex
 }
 
 test "removing the entry that's being woven ends the order, and Undo leaves the belt as it is" {
-  tab = after_rows(aba_link, 10)
+  tab = after_rows(order_link("ABA", limit: 4), 10)
   tab.click("Remove entry 3")
   expect tab.texts(css(".doing")) == ["Entry 1 is next. Unwinding, with 1 row to go."]
   weave(tab, 1)
@@ -145,7 +146,7 @@ test "removing the entry that's being woven ends the order, and Undo leaves the 
 }
 
 test "the entries' letters close up when a section is removed, and open out again on Undo" {
-  tab = after_rows(aba_link.replace(".ABA", "_b-b-b-b.CABC"), 1)
+  tab = after_rows(order_link("CABC", limit: 4).replace(".CABC", "_b-b-b-b.CABC"), 1)
   tab.click("Section B")
   tab.click("Remove section B")
   expect order_of(tab) == "BAB" and stretches(tab)[..3] == ["B 1", "A 3", "B 1"]

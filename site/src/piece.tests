@@ -1,4 +1,5 @@
 import ./notation
+import ./samples { song }
 import ./yarn { Yarn }
 
 // Follows the order with no loom. It gives the chords that it weaves, and how many of those come
@@ -70,8 +71,7 @@ test "packs that only turn forward are unwound with no needless clash" {
 
 // Each row's notes, unless it's in an unwinding.
 fn score_of(rest: Str) -> List<Text> {
-  text = "c3e4g4a5s1-d4g3a3c5z2.fff-fbr-rrr-rrr{rest}.80.roll"
-  Piece(notation.parse(text) else panic("it's misspelled")).rows.map(row => {
+  Piece(song(rest)).rows.map(row => {
     if row.unwinds() { "unwinds" } else { row.yarns().map(yarn => yarn.label()).join(" ") }
   })
 }

@@ -1,5 +1,6 @@
 import test_tabs { BrowserTab, css, open_tab }
-import ./reading { Listener, aba_link, old_link, stretches, twists }
+import ./reading { Listener, stretches, twists }
+import ./samples { order_link, two_cards_link }
 import ./speaker { Speaker }
 
 with test_tabs, Speaker = Listener {}
@@ -80,7 +81,7 @@ test "lowering the limit to the twist that a pass has left starts the unwinding"
 fn letters(tab: BrowserTab) -> List<Text> { tab.texts(css("[role='tab']")) }
 
 test "a new section copies the one shown, and is edited on its own, up to four" {
-  tab = open_tab(old_link)
+  tab = open_tab(two_cards_link(limit: 4))
   expect letters(tab) == ["Section A"] and tab.is_disabled("Remove section A")
   tab.click("Add a section")
   expect turns_of(tab, 1) == "fbr" and tab.is_enabled("Remove section B")
@@ -100,7 +101,7 @@ test "a new section copies the one shown, and is edited on its own, up to four" 
 }
 
 test "choosing which section is shown changes and saves nothing" {
-  tab = open_tab(aba_link)
+  tab = open_tab(order_link("ABA", limit: 4))
   tab.click("Section B")
   expect turns_of(tab, 0) == "fr" and tab.stored_keys(:local) == []
   tab.click("Undo")
@@ -108,7 +109,7 @@ test "choosing which section is shown changes and saves nothing" {
 }
 
 test "removing a section removes its entries and closes up the letters, and one Undo restores it" {
-  tab = open_tab(aba_link)
+  tab = open_tab(order_link("ABA", limit: 4))
   tab.click("Remove section A")
   expect letters(tab) == ["Section A"] and turns_of(tab, 0) == "fr"
   expect stretches(tab) == ["A 2", "A 2", "Unwinding 4"] and tab.is_disabled("Remove section A")
@@ -118,7 +119,7 @@ test "removing a section removes its entries and closes up the letters, and one 
 }
 
 test "the sounding step is lit only in its own section" {
-  tab = open_tab(aba_link)
+  tab = open_tab(order_link("ABA", limit: 4))
   tab.click("New belt")
   for _ in 0..5 { tab.click("One row") }
   expect tab.count(css(".sounding")) == 0

@@ -30,14 +30,6 @@ pub Listener is Speaker {
   fn play(self, _plucks: [Pluck], _lead: F64) {}
 }
 
-// Section A leaves twists of +3 and 0. B adds +1 and −2, which meets the limit.
-pub const old_link = "/#c3e4g4a5s1-d4g3a3c5z2.fff-fbr-rrr-rrr.4.80.roll"
-pub const aba_link = "/#c3e4g4a5s1-d4g3a3c5z2.fff-fbr-rrr-rrr_fr-bb-rr-rr.ABA.4.80.roll"
-
-// One card, which takes 24 passes to reach its limit.
-pub const long_link =
-  "/#c3e4g4a5s1.frrrrrrrrrrrrrrr-rrrrrrrrrrrrrrrr-rrrrrrrrrrrrrrrr-rrrrrrrrrrrrrrrr.24.80.roll"
-
 // Each stretch of the strip as its caption and its number of rows, such as "A 3" or "Unwinding 4".
 pub fn stretches(tab: BrowserTab) -> List<Text> {
   List.filled_by(tab.count(css(".stretch")), at => {

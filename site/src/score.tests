@@ -1,15 +1,16 @@
 import random
 import test_tabs { BrowserTab, css, open_blank_tab, open_tab, wait }
 import ./reading {
-  Listener, Screen, aba_link, belt_name, choose_pattern, chords_heard, desktop, long_link, marked,
-  newest_row, old_link, open_on, phone, press_at, stretches, twists, yarns_in,
+  Listener, Screen, belt_name, choose_pattern, chords_heard, desktop, marked, newest_row, open_on,
+  phone, press_at, stretches, twists, yarns_in,
 }
+import ./samples { long_link, order_link, two_cards_link }
 import ./speaker { Speaker }
 
 with test_tabs, Speaker = Listener {}
 
 test "each entry is lettered, each unwinding is marked, and the words total them" {
-  tab = open_tab(aba_link)
+  tab = open_tab(order_link("ABA", limit: 4))
   expect stretches(tab) == ["A 3", "B 2", "Unwinding 4", "A 3", "Unwinding 3"]
   expect [4, 5, 11].map(row => yarns_in(tab, "#strip-{row}"))
     == [[:c3, :c5], [:c3, :a3], [:g4, :d4]]
@@ -20,7 +21,7 @@ test "each entry is lettered, each unwinding is marked, and the words total them
 }
 
 test "a lone entry is lettered at each pass" {
-  expect stretches(open_tab(old_link)) == ["A 3", "A 3", "Unwinding 6"]
+  expect stretches(open_tab(two_cards_link(limit: 4))) == ["A 3", "A 3", "Unwinding 6"]
 }
 
 test "clashes are totaled over every entry and every unwinding" {
@@ -56,7 +57,7 @@ test "a stitch is the same size in a tiny piece, a long one and a wide one" {
 }
 
 test "the row last woven is marked, through the unwindings and round again" {
-  tab = open_tab(aba_link)
+  tab = open_tab(order_link("ABA", limit: 4))
   expect marked(tab) == 1
   tab.click("New belt")
   expect marked(tab) is none
@@ -67,7 +68,7 @@ test "the row last woven is marked, through the unwindings and round again" {
 }
 
 test "after an edit there's no mark until the piece begins, but a change of touch keeps it" {
-  tab = open_tab(aba_link)
+  tab = open_tab(order_link("ABA", limit: 4))
   tab.click("Harp")
   expect marked(tab) == 1
   tab.type("Twist limit", "24")
@@ -83,13 +84,13 @@ test "after an edit there's no mark until the piece begins, but a change of touc
 fn counts(tab: BrowserTab) -> List<Text> { tab.texts(css(".warp .tally")) }
 
 test "choosing a row weaves those before it in silence, plays on from it, and saves nothing" {
-  tab = open_tab(aba_link)
+  tab = open_tab(order_link("ABA", limit: 4))
   tab.click("Play from row 11, section A")
   expect chords_heard() == [[:g4, :d4]] and belt_name(tab) == "A belt of 11 rows"
   expect counts(tab)[0] == "6 − 4 =" and twists(tab) == ["+2", "0"] and marked(tab) == 11
   wait(800ms)
   expect chords_heard() == [[:g4, :d4], [:a5, :d4]] and marked(tab) == 12
-  expect tab.stored_keys(:local) == [] and tab.address() == aba_link
+  expect tab.stored_keys(:local) == [] and tab.address() == order_link("ABA", limit: 4)
 
   // Undo's only step is the opening of the link.
   tab.click("Undo")
@@ -97,7 +98,7 @@ test "choosing a row weaves those before it in silence, plays on from it, and sa
 }
 
 test "a row inside an unwinding can be chosen, and that unwinding is finished" {
-  tab = open_tab(aba_link)
+  tab = open_tab(order_link("ABA", limit: 4))
   tab.click("Play from row 7, unwinding")
   expect counts(tab)[0] == "4 − 2 =" and twists(tab)[0] == "+2"
   wait(1600ms)
@@ -105,7 +106,7 @@ test "a row inside an unwinding can be chosen, and that unwinding is finished" {
 }
 
 test "a row that's chosen while the loom plays is heard at once, and gets a whole beat" {
-  tab = open_tab(aba_link)
+  tab = open_tab(order_link("ABA", limit: 4))
   tab.click("Weave")
   wait(500ms)
   tab.click(css("#strip-4"))
@@ -118,7 +119,7 @@ test "a row that's chosen while the loom plays is heard at once, and gets a whol
 
 test "every row gives the colors, notes and counts that weaving there from New belt does" {
   set_time_limit(120s)
-  tab = open_tab(aba_link)
+  tab = open_tab(order_link("ABA", limit: 4))
   tab.click("New belt")
   var woven = List<(List<Text>, Text)>()
   for _ in 0..15 {
@@ -158,7 +159,7 @@ test "the keyboard reaches every row of a long piece, and plays none until it's 
 }
 
 test "the strip keeps one stop for Tab when it shrinks" {
-  tab = open_tab(old_link)
+  tab = open_tab(two_cards_link(limit: 4))
   tab.press_in(css("#strip-1"), "end")
   tab.type("Twist limit", "3")
   expect tab.attribute(css(".strip [tabindex='0']"), "id") == "strip-6"
@@ -191,7 +192,7 @@ fn is_in_sight(tab: BrowserTab, number: Int) -> Bool {
 
 test "the strip follows its mark, to the end and round again, until it's scrolled elsewhere" {
   set_time_limit(120s)
-  tab = open_tab(aba_link.replace("ABA", "ABABABA"))
+  tab = open_tab(order_link("ABABABA", limit: 4))
   tab.resize(320, 740)
   expect is_in_sight(tab, 1) and not is_in_sight(tab, 25)
   rows = tab.count(css(".strip .woven"))
@@ -257,7 +258,7 @@ test "whatever happens, the strip follows its mark unless it was scrolled away, 
   set_time_limit(240s)
   seed = each(0..4)
   screen = Screen { width: 740, height: 1400, is_touch: seed % 2 == 0 }
-  tab = open_on(screen, aba_link.replace("ABA", "ABABABAB").replace(".4.", ".2."))
+  tab = open_on(screen, order_link("ABABABAB", limit: 2))
   tab.set_frame_rate(10)
   rows = tab.count(css(".strip .woven"))
   var rng = random.new(seed), is_scrolled_away = false

@@ -1,5 +1,6 @@
 import test_tabs { css, open_tab }
 import ./reading { Listener, expect_easy_to_read, open_on_phone }
+import ./samples { like_cards }
 import ./speaker { Speaker }
 import ./yarn { Yarn }
 
@@ -58,9 +59,8 @@ test "each card is drawn from its own twist, whichever way it has turned"
 test "on a phone, sixteen cards' counts are easy to read, even in the hundreds"
     with test_tabs, Speaker = Listener {} {
   set_time_limit(120s)
-  cards = List<Text>.filled(16, "c3e4g4a5s1").join("-")
   plan = List<Text>.filled(4, "fb".repeat(7) + "f").join("-")
-  tab = open_on_phone("/#{cards}.{plan}.24.80.roll")
+  tab = open_on_phone("/#{like_cards(16)}.{plan}.24.80.roll")
   tab.click(css("#strip-360"))
   expect tab.texts(css(".tally")) == List.filled(16, "192 − 168 =")
   expect_easy_to_read(tab, ".warp :is(.heading, .tally, .twist)", ".warp")
@@ -69,7 +69,7 @@ test "on a phone, sixteen cards' counts are easy to read, even in the hundreds"
 
 test "each card's counts are level with it, in a window of any width" with test_tabs {
   set_time_limit(120s)
-  tab = open_tab("/#{List<Text>.filled(each(1, 16), "c3e4g4a5s1").join("-")}.f-f-f-f.24.80.roll")
+  tab = open_tab("/#{like_cards(each(1, 16))}.f-f-f-f.24.80.roll")
   for width in [320, 360, 639, 640, 900, 1400] {
     tab.resize(width, 900)
     counts = tab.bounding_boxes(css(".twist"))
