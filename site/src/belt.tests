@@ -1,9 +1,7 @@
 import random
 import test_tabs { BrowserTab, css, open_tab, wait }
-import ./reading {
-  Listener, chords_heard, desktop, expect_easy_to_read, middle_of, newest_row, open_on,
-  open_on_phone, phone, press_at, yarns_in,
-}
+import ./driving { desktop, open_at_row, open_on, open_on_phone, phone, press_at }
+import ./reading { Listener, chords_heard, expect_easy_to_read, middle_of, newest_row, yarns_in }
 import ./samples { long_link, two_cards_link }
 import ./speaker { Speaker }
 import ./yarn { Yarn }
@@ -24,23 +22,17 @@ test "a long belt shows its last forty rows in order, each in the color it was w
   }
 }
 
-fn last_heard() -> List<Yarn>? {
-  Speaker.play.calls.last().map(call => call.args.plucks.map(pluck => pluck.yarn))
-}
-
 test "the keyboard can reach the belt, and play a row again" {
   tab = open_tab("/")
   tab.press_in("How it works", "tab")
   tab.press("left")
-  expect last_heard() == yarns_in(tab, ".belt .newest")
+  expect chords_heard().last() == yarns_in(tab, ".belt .newest")
 }
 
 test "the keyboard plays each row that's in sight, just as a touch does" {
   set_time_limit(120s)
   rows = each(1, 2, 44)
-  tab = open_tab("/#c3g4a4a5s1-d3e3f3g3z2.fff-frr-rrr-rrr.16.80.roll")
-  tab.click("New belt")
-  for _ in 0..rows { tab.click("One row") }
+  tab = open_at_row("/#c3g4a4a5s1-d3e3f3g3z2.fff-frr-rrr-rrr.16.80.roll", rows)
   tab.press_in("How it works", "tab")
 
   // The drawing is 700 long, and a row 26.
@@ -70,7 +62,7 @@ test "the chosen row stays marked as the belt grows, and Enter plays it again" {
   tab = open_tab("/#c3g4a4a5s1.f-f-f-f.24.80.roll")
   tab.press_in(css(".belt"), "home")
   for key in ["right", "r", "enter"] { tab.press(key) }
-  expect last_heard() == [Yarn.a4].list()
+  expect chords_heard().last() == [Yarn.a4].list()
   expect tab.count(css(".belt .woven:nth-last-child(16) .chosen")) == 1
   tab.press("tab")
   expect tab.count(css(".belt .chosen")) == 0
@@ -157,7 +149,7 @@ test "a press anywhere on any row plays that row once, and no other gesture play
 
 test "a press beside the cloth plays nothing, even where a cancelled touch had found a row" {
   set_time_limit(120s)
-  tab = open_on(phone, two_cards_link())
+  tab = open_on_phone(two_cards_link())
   (page, point) = (tab.bounding_box(css("main")), middle_of(tab, css(".belt .newest .stitches")))
   tab.finger_down(css("main"), point.0 - page.x, point.1 - page.y)
   tab.cancel_touch()

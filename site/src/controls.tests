@@ -1,6 +1,7 @@
 import random
 import test_tabs { BrowserTab, css, open_tab, wait }
-import ./reading { Listener, belt_name, choose_pattern, newest_row, open_on_phone, twists }
+import ./driving { choose_pattern, open_on_phone }
+import ./reading { Listener, belt_name, newest_row, tallies, twists }
 import ./samples { two_cards_link }
 import ./speaker { Speaker }
 
@@ -16,7 +17,7 @@ test "a row is woven from the threads that the cards show on top" {
 
 test "each card shows its forward turns, its back turns and their difference" {
   tab = open_tab("/")
-  expect tab.texts(css(".warp .tally"))[1..3] == ["12 − 4 =", "10 − 6 ="]
+  expect tallies(tab)[1..3] == ["12 − 4 =", "10 − 6 ="]
   expect twists(tab)[1..3] == ["+8", "+4"]
   expect tab.is_visible("The tightest twist is 8 quarter turns.")
 }
@@ -36,7 +37,7 @@ test "a new belt starts from nothing, even in the middle of an unwinding" {
   tab.click("Unwind now")
   tab.click("New belt")
   expect belt_name(tab) == "A belt of 0 rows"
-  expect tab.texts(css(".warp .tally")) == List.filled(14, "0 − 0 =")
+  expect tallies(tab) == List.filled(14, "0 − 0 =")
   expect tab.is_visible("Every card's twist is zero.")
 }
 
@@ -45,7 +46,7 @@ test "no edit that keeps the cards, nor its Undo or Redo, takes out twist or end
   tab = open_tab("/#c3e4g4a5s1-d3e4g4a4z2.fff-bbf-rrr-rrr.24.80.roll")
   tab.click("Unwind now")
   tab.click("Pause")
-  (counts, woven) = (tab.texts(css(".warp .tally")), newest_row(tab))
+  (turns, woven) = (tallies(tab), newest_row(tab))
   tab.type("Tempo", "120")
   tab.type("Twist limit", "20")
   for target in ["Harp", "More steps", css("#plan-0-0"), "Fewer steps"] { tab.click(target) }
@@ -55,7 +56,7 @@ test "no edit that keeps the cards, nor its Undo or Redo, takes out twist or end
     expect tab.value("Tempo") == tempo
   }
 
-  expect tab.texts(css(".warp .tally")) == counts
+  expect tallies(tab) == turns
   expect belt_name(tab) == "A belt of 17 rows" and newest_row(tab) == woven
   for _ in 0..15 { tab.click("One row") }
   expect twists(tab) == ["0", "0"]

@@ -1,7 +1,8 @@
 // Turning a card by hand, from the button to the sound.
 import test_tabs { BrowserTab, css, open_tab, wait }
+import ./driving { open_at_row, open_on_phone, weave_rows }
 import ./reading {
-  Listener, belt_name, chords_heard, marked, newest_row, open_on_phone, stretches, yarns_in,
+  Listener, belt_name, chords_heard, counts, marked, newest_row, stretches, yarns_in,
 }
 import ./samples { order_link, resting_link, two_cards_link }
 import ./speaker { Speaker }
@@ -9,44 +10,19 @@ import ./yarn { Yarn }
 
 with test_tabs, Speaker = Listener {}
 
-fn after_rows(link: Str, rows: Int) -> BrowserTab {
-  tab = open_tab(link)
-  tab.click("New belt")
-  _ = next_rows(tab, rows)
-  tab
-}
-
-// Weaves these rows, each of which has to be heard as it's drawn.
-fn next_rows(tab: BrowserTab, rows: Int) -> List<List<Yarn>> {
-  var woven = List<List<Yarn>>()
-  for _ in 0..rows {
-    tab.click("One row")
-    woven.push(newest_row(tab))
-    expect chords_heard().last() == woven.last()
-  }
-
-  woven
-}
-
-fn counts(tab: BrowserTab) -> List<Text> {
-  twists = tab.texts(css(".twist"))
-  tallies = tab.texts(css(".tally"))
-  List.filled_by(twists.size, at => "{tallies[at]} {twists[at]}")
-}
-
 test "a turn forward shows and sounds the new top thread, and moves nothing else" {
-  tab = after_rows(two_cards_link(), 1)
+  tab = open_at_row(two_cards_link(), 1)
   expect tab.is_checked("Mirror my changes")
   tab.click("Turn card 1 forward")
   expect tab.texts(css(".note")) == ["G4", "G3"] and counts(tab) == ["2 − 0 = +2", "1 − 0 = +1"]
   wait(5s)
   expect chords_heard() == [[:e4, :g3], [:g4]] and tab.is_visible("Weave")
   expect belt_name(tab) == "A belt of 1 row" and newest_row(tab) == [:e4, :g3]
-  expect next_rows(tab, 2) == [[:a5, :d4], [:c3, :d4]]
+  expect weave_rows(tab, 2) == [[:a5, :d4], [:c3, :d4]]
 }
 
 test "the thread sounds just as that yarn does when it's tried out" {
-  tab = after_rows(two_cards_link(), 1)
+  tab = open_at_row(two_cards_link(), 1)
   tab.click("Turn card 1 forward")
   tab.click("Yarn G4")
   (turned, tried) = (Speaker.play.calls[1].args, Speaker.play.calls[2].args)
@@ -54,21 +30,21 @@ test "the thread sounds just as that yarn does when it's tried out" {
 }
 
 test "each turn back is heard and counted" {
-  tab = after_rows(two_cards_link(), 1)
+  tab = open_at_row(two_cards_link(), 1)
   for _ in 0..2 { tab.click("Turn card 2 back") }
   expect chords_heard()[1..] == [[:d4], [:c5]] and counts(tab) == ["1 − 0 = +1", "1 − 2 = −1"]
-  expect next_rows(tab, 2) == [[:g4, :a3], [:a5, :a3]]
+  expect weave_rows(tab, 2) == [[:g4, :a3], [:a5, :a3]]
 }
 
 test "a turn forward and a turn back leave only their counts" {
-  tab = after_rows(two_cards_link(), 1)
+  tab = open_at_row(two_cards_link(), 1)
   tab.click("Turn card 1 forward")
   tab.click("Turn card 1 back")
-  expect counts(tab)[0] == "2 − 1 = +1" and next_rows(tab, 2) == [[:g4, :d4], [:a5, :d4]]
+  expect counts(tab)[0] == "2 − 1 = +1" and weave_rows(tab, 2) == [[:g4, :d4], [:a5, :d4]]
 }
 
 test "a loom that's playing keeps its beat" {
-  tab = after_rows(two_cards_link(), 0)
+  tab = open_at_row(two_cards_link(), 0)
   tab.click("Weave")
   wait(400ms)
   tab.click("Turn card 1 forward")
@@ -79,7 +55,7 @@ test "a loom that's playing keeps its beat" {
 }
 
 test "it's no change to the design, and playing from the strip forgets it" {
-  tab = after_rows(two_cards_link(), 1)
+  tab = open_at_row(two_cards_link(), 1)
   before = stretches(tab)
   tab.click("Turn card 1 forward")
   expect tab.stored_keys(:local) == [] and tab.address() == two_cards_link()
@@ -95,7 +71,7 @@ test "it's no change to the design, and playing from the strip forgets it" {
 }
 
 test "an edit and its Undo keep the turn, and New belt and a reload forget it" {
-  tab = after_rows(two_cards_link(), 1)
+  tab = open_at_row(two_cards_link(), 1)
   tab.click("Harp")
   tab.click("Turn card 2 back")
   tab.click("Undo")
@@ -109,14 +85,14 @@ test "an edit and its Undo keep the turn, and New belt and a reload forget it" {
 
 test "a hand stops at 24 and shows it, but the plan goes on, and a hand can bring the card back" {
   set_time_limit(120s)
-  tab = after_rows(two_cards_link(), 1)
+  tab = open_at_row(two_cards_link(), 1)
   for _ in 0..23 { tab.click("Turn card 1 forward") }
   expect counts(tab)[0] == "24 − 0 = +24" and tab.texts(css(".note"))[0] == "C3"
   expect tab.is_disabled("Turn card 1 forward")
     and tab.count(css(".lane [aria-disabled='true']")) == 1
   tab.press("enter")
   expect counts(tab)[0] == "24 − 0 = +24" and chords_heard().size == 24
-  expect next_rows(tab, 1) == [[:e4, :d4]] and counts(tab)[0] == "25 − 0 = +25"
+  expect weave_rows(tab, 1) == [[:e4, :d4]] and counts(tab)[0] == "25 − 0 = +25"
   expect tab.is_disabled("Turn card 1 forward")
   tab.click("Turn card 1 back")
   expect counts(tab)[0] == "25 − 1 = +24"
@@ -125,27 +101,27 @@ test "a hand stops at 24 and shows it, but the plan goes on, and a hand can brin
 }
 
 test "the loom keeps its entry and its step" {
-  tab = after_rows(order_link("ABA", limit: 24), 4)
+  tab = open_at_row(order_link("ABA", limit: 24), 4)
   expect newest_row(tab) == [:c3, :c5]
   tab.click("Turn card 2 forward")
   expect chords_heard()[4..] == [[:d4]] and counts(tab)[1] == "2 − 2 = 0"
   expect tab.texts(css(".doing strong")) == ["Entry 2 of 3."]
-  expect next_rows(tab, 2) == [[:c3, :c5], [:e4, :d4]]
+  expect weave_rows(tab, 2) == [[:c3, :c5], [:e4, :d4]]
   expect tab.texts(css(".doing strong")) == ["Entry 3 of 3."]
 }
 
 test "a turn just before a longer order is unwound, and the strip's mark then comes back" {
-  tab = after_rows(order_link("ABA", limit: 24), 0)
+  tab = open_at_row(order_link("ABA", limit: 24), 0)
   tab.click("Turn card 1 back")
   expect tab.texts(css(".doing")) == ["Entry 1 is next. Unwinding, with 1 row to go."]
-  expect tab.is_visible("Weave") and next_rows(tab, 2) == [[:c3, :d4], [:e4, :g3]]
+  expect tab.is_visible("Weave") and weave_rows(tab, 2) == [[:c3, :d4], [:e4, :g3]]
   expect marked(tab) == 1
   tab.click("Turn card 1 back")
   expect marked(tab) is none
 }
 
 test "an unwinding that's playing ends at zero, though a card is turned on the way" {
-  tab = after_rows(two_cards_link(), 3)
+  tab = open_at_row(two_cards_link(), 3)
   tab.click("Unwind now")
   wait(100ms)
   for _ in 0..3 { tab.click("Turn card 2 back") }

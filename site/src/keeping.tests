@@ -1,24 +1,19 @@
 import random
-import test_tabs { BrowserTab, css, open_blank_tab, open_tab }
+import test_tabs { css, open_blank_tab, open_tab }
+import ./driving { share }
 import ./reading { Listener }
 import ./samples { friends_link }
 import ./speaker { Speaker }
 
 with test_tabs, Speaker = Listener {}
 
-// The design that the page shows, as it's written in a link.
-fn shown(tab: BrowserTab) -> Text {
-  tab.click("Share")
-  (tab.copied() else "").cut('#').1 else panic("no link was copied")
-}
-
-// All the designs that a player can get back tomorrow, in the order that Undo finds them.
+// A link to each design that a player can get back tomorrow, in the order that Undo finds them.
 fn recoverable() -> List<Text> {
   tab = open_tab("/")
-  var found: List<Text> = [shown(tab)]
+  var found: List<Text> = [share(tab)]
   while tab.is_enabled("Undo") {
     tab.click("Undo")
-    found.push(shown(tab))
+    found.push(share(tab))
   }
 
   found
@@ -27,7 +22,7 @@ fn recoverable() -> List<Text> {
 test "changing the touch of a friend's design doesn't lose one's own" {
   tab = open_tab("/")
   tab.click(css("#threading-0-0"))
-  own = shown(tab)
+  own = share(tab)
   tab.close()
   open_tab(friends_link).click("Harp")
   expect recoverable().has(own)
@@ -36,7 +31,7 @@ test "changing the touch of a friend's design doesn't lose one's own" {
 test "a change in a tab that was left open doesn't lose another tab's work" {
   (stale, busy) = (open_tab("/"), open_tab("/"))
   busy.click(css("#threading-0-0"))
-  work = shown(busy)
+  work = share(busy)
   busy.close()
   stale.click("Harp")
   expect recoverable().has(work)
@@ -45,7 +40,7 @@ test "a change in a tab that was left open doesn't lose another tab's work" {
 test "listening to a surprise doesn't lose one's own design" {
   tab = open_tab("/")
   tab.click(css("#threading-0-0"))
-  own = shown(tab)
+  own = share(tab)
   tab.click("Surprise me")
   expect recoverable().has(own)
 }
@@ -68,7 +63,7 @@ test "whatever is done in two tabs, each design that was made can be got back" {
       :reload => tab.reload()
     }
 
-    if act is :turn | :surprise { made.push(shown(tab)) }
+    if act is :turn | :surprise { made.push(share(tab)) }
   }
 
   found = recoverable()
@@ -85,7 +80,7 @@ test "a design from before there was a list is kept, whether or not there's room
   tab.click("Harp")
   expect tab.is_visible("Your changes couldn't be saved on this device.") == is_full
   expect tab.address() == if is_full { friends_link } else { "/" }
-  expect recoverable() == if is_full { [own].list() } else { [shown(tab), own].list() }
+  expect recoverable() == if is_full { ["/#{own}"].list() } else { [share(tab), "/#{own}"].list() }
 }
 
 test "a thousand different designs are kept, and the one that's dropped was saved longest ago" {

@@ -1,6 +1,7 @@
 // The loom can be read and touched on a screen of any size.
 import test_tabs { BrowserTab, css }
-import ./reading { Listener, Screen, desktop, expect_easy_to_read, open_on }
+import ./driving { Screen, desktop, open_on }
+import ./reading { Listener, expect_easy_to_read }
 import ./speaker { Speaker }
 
 with test_tabs, Speaker = Listener {}

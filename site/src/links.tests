@@ -1,4 +1,5 @@
 import test_tabs { css, open_blank_tab, open_tab }
+import ./driving { choose_pattern, share }
 import ./reading { Listener, twists }
 import ./samples { friends_link }
 import ./speaker { Speaker }
@@ -12,8 +13,7 @@ test "a change, a pattern and an Undo each outlast a reload" {
   tab.click(first_hole())
   tab.reload()
   expect tab.texts(first_hole()) == ["E4"]
-  tab.click("Patterns")
-  tab.click("First Lesson")
+  choose_pattern(tab, "First Lesson")
   tab.reload()
   expect twists(tab).size == 4
   tab.click("More cards")
@@ -38,10 +38,9 @@ test "two tabs keep their own looms, and a reload finds the last change, and Und
 test "a shared link gives a friend the same design" {
   tab = open_tab("/")
   tab.click("Surprise me")
-  tab.click("Share")
+  link = share(tab)
   expect tab.is_visible("A link to this design has been copied.")
-  link = tab.copied() else ""
-  friend = open_tab("/#{link.cut('#').1 else ""}", browser: "friend")
+  friend = open_tab(link, browser: "friend")
   expect friend.texts(css(".panel")) == tab.texts(css(".panel"))
 }
 

@@ -1,4 +1,5 @@
 import test_tabs { BrowserTab, css, open_blank_tab, open_tab, wait }
+import ./driving { open_at_row, share, weave_rows }
 import ./reading { Listener, belt_name, newest_row, stretches, twists }
 import ./samples { order_link, two_cards_link }
 import ./speaker { Speaker }
@@ -17,17 +18,6 @@ fn order_of(tab: BrowserTab) -> Text {
 fn being_woven(tab: BrowserTab) -> Text {
   lit = css(".ordering [aria-current='true'] select")
   if tab.count(lit) == 0 { "none" } else { tab.name_of(lit) }
-}
-
-fn after_rows(link: Str, rows: Int) -> BrowserTab {
-  tab = open_tab(link)
-  tab.click("New belt")
-  weave(tab, rows)
-  tab
-}
-
-fn weave(tab: BrowserTab, rows: Int) {
-  for _ in 0..rows { tab.click("One row") }
 }
 
 test "an order has from one entry to eight, and any can be changed or removed" {
@@ -56,8 +46,7 @@ test "sections and an order that were built by hand outlast a reload, and go in 
   for _ in 0..2 { tab.click("Add an entry") }
   tab.type("Entry 3", "A")
   tab.reload()
-  tab.click("Share")
-  link = "/#{(tab.copied() else "").cut('#').1 else ""}"
+  link = share(tab)
   expect link == order_link("ABA", limit: 4)
   for page in [tab, open_tab(link, browser: "friend")] {
     expect order_of(page) == "ABA"
@@ -86,7 +75,7 @@ test "a link with a bad order is refused like any damaged one" {
 }
 
 test "the entry that's being woven is shown, and none is in an unwinding" {
-  tab = after_rows(order_link("ABA", limit: 4), 0)
+  tab = open_at_row(order_link("ABA", limit: 4), 0)
   expect being_woven(tab) == "none"
   for (rows, lit, words) in [
     (3, "Entry 1", "Entry 1 of 3."),
@@ -97,7 +86,7 @@ test "the entry that's being woven is shown, and none is in an unwinding" {
     (1, "Entry 1", "Entry 1 of 3."),
   ] {
     for _ in 0..rows {
-      weave(tab, 1)
+      _ = weave_rows(tab, 1)
       expect being_woven(tab) == lit and tab.texts(css(".doing strong")) == [words]
     }
   }
@@ -107,46 +96,46 @@ test "the entry that's being woven is shown, and none is in an unwinding" {
 }
 
 test "adding a second entry between passes unwinds, and then the first entry follows" {
-  tab = after_rows(two_cards_link(limit: 4), 3)
+  tab = open_at_row(two_cards_link(limit: 4), 3)
   tab.click("Add an entry")
   expect twists(tab) == ["+3", "0"] and tab.is_visible("Unwinding, with 3 rows to go.")
-  weave(tab, 4)
+  _ = weave_rows(tab, 4)
   expect being_woven(tab) == "Entry 1" and twists(tab) == ["+1", "+1"]
 }
 
 test "after Unwind now, the entry that was broken off starts again" {
-  tab = after_rows(order_link("ABA", limit: 4), 4)
+  tab = open_at_row(order_link("ABA", limit: 4), 4)
   tab.click("Unwind now")
   wait(2500ms)
   expect belt_name(tab) == "A belt of 8 rows" and twists(tab) == ["0", "0"]
-  weave(tab, 1)
+  _ = weave_rows(tab, 1)
   expect newest_row(tab) == [:e4, :c5] and twists(tab) == ["+1", "−1"]
   expect being_woven(tab) == "Entry 2"
 }
 
 test "removing the step that's due ends its entry, and the unwinding and the next entry follow" {
-  tab = after_rows(order_link("ABA", limit: 4), 4)
+  tab = open_at_row(order_link("ABA", limit: 4), 4)
   tab.click("Section B")
   tab.click("Fewer steps")
   expect tab.is_visible("Unwinding, with 4 rows to go.")
-  weave(tab, 5)
+  _ = weave_rows(tab, 5)
   expect being_woven(tab) == "Entry 3" and newest_row(tab) == [:e4, :g3]
 }
 
 test "removing the entry that's being woven ends the order, and Undo leaves the belt as it is" {
-  tab = after_rows(order_link("ABA", limit: 4), 10)
+  tab = open_at_row(order_link("ABA", limit: 4), 10)
   tab.click("Remove entry 3")
   expect tab.texts(css(".doing")) == ["Entry 1 is next. Unwinding, with 1 row to go."]
-  weave(tab, 1)
+  _ = weave_rows(tab, 1)
   expect newest_row(tab) == [:c3, :d4]
-  weave(tab, 1)
+  _ = weave_rows(tab, 1)
   tab.click("Undo")
   expect order_of(tab) == "ABA" and being_woven(tab) == "Entry 1"
   expect belt_name(tab) == "A belt of 12 rows" and twists(tab) == ["+1", "+1"]
 }
 
 test "the entries' letters close up when a section is removed, and open out again on Undo" {
-  tab = after_rows(order_link("CABC", limit: 4).replace(".CABC", "_b-b-b-b.CABC"), 1)
+  tab = open_at_row(order_link("CABC", limit: 4).replace(".CABC", "_b-b-b-b.CABC"), 1)
   tab.click("Section B")
   tab.click("Remove section B")
   expect order_of(tab) == "BAB" and stretches(tab)[..3] == ["B 1", "A 3", "B 1"]

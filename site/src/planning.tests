@@ -1,4 +1,5 @@
 import test_tabs { BrowserTab, css, open_tab }
+import ./driving { open_at_row }
 import ./reading { Listener, stretches, twists }
 import ./samples { order_link, two_cards_link }
 import ./speaker { Speaker }
@@ -119,9 +120,7 @@ test "removing a section removes its entries and closes up the letters, and one 
 }
 
 test "the sounding step is lit only in its own section" {
-  tab = open_tab(order_link("ABA", limit: 4))
-  tab.click("New belt")
-  for _ in 0..5 { tab.click("One row") }
+  tab = open_at_row(order_link("ABA", limit: 4), 5)
   expect tab.count(css(".sounding")) == 0
   tab.click("Section B")
   expect tab.count(css(".sounding")) == 4 and tab.count(css("#plan-0-1 .sounding")) == 1

@@ -1,5 +1,5 @@
 // Reads the page's drawings and sounds back, for the page tests.
-import test_tabs { BrowserTab, css, open_blank_tab }
+import test_tabs { BrowserTab, css }
 import ./speaker { Speaker }
 import ./strum { Pluck }
 import ./yarn { Yarn }
@@ -19,7 +19,17 @@ pub fn yarns_in(tab: BrowserTab, row: Str) -> List<Yarn> {
 
 pub fn newest_row(tab: BrowserTab) -> List<Yarn> { yarns_in(tab, ".belt .newest") }
 
+// Each card's turns, such as "3 − 1 =".
+pub fn tallies(tab: BrowserTab) -> List<Text> { tab.texts(css(".warp .tally")) }
+
+// Each card's twist, such as "+2".
 pub fn twists(tab: BrowserTab) -> List<Text> { tab.texts(css(".warp .twist")) }
+
+// Each card's turns and twist, such as "3 − 1 = +2".
+pub fn counts(tab: BrowserTab) -> List<Text> {
+  (lefts, rights) = (tallies(tab), twists(tab))
+  List.filled_by(rights.size, at => "{lefts[at]} {rights[at]}")
+}
 
 pub fn belt_name(tab: BrowserTab) -> Text { tab.name_of(css(".belt")) }
 
@@ -56,43 +66,9 @@ pub fn chords_heard() -> List<List<Yarn>> {
   Speaker.play.calls.map(call => call.args.plucks.map(pluck => pluck.yarn))
 }
 
-pub data Screen { width: Int, height: Int, is_touch: Bool = false }
-
-pub const phone = Screen { width: 360, height: 740, is_touch: true }
-pub const tablet = Screen { width: 768, height: 1024, is_touch: true }
-pub const desktop = Screen { width: 1280, height: 900 }
-
-pub fn open_on(screen: Screen, address: Str) -> BrowserTab {
-  tab = open_blank_tab()
-  if screen.is_touch { tab.add_touch_screen() }
-  tab.resize(screen.width, screen.height)
-  tab.visit(address)
-  tab
-}
-
-pub fn open_on_phone(address: Str) -> BrowserTab { open_on(phone, address) }
-
-pub fn choose_pattern(tab: BrowserTab, name: Str) {
-  tab.click("Patterns")
-  tab.click(name)
-}
-
 pub fn middle_of(tab: BrowserTab, target: Str) -> (F64, F64) {
   box = tab.bounding_box(target)
   (box.x + box.width / 2.0, box.y + box.height / 2.0)
-}
-
-// Taps or clicks whatever is at this point of the screen.
-pub fn press_at(tab: BrowserTab, screen: Screen, point: (F64, F64)) {
-  page = tab.bounding_box(css("main"))
-  if screen.is_touch {
-    tab.finger_down(css("main"), point.0 - page.x, point.1 - page.y)
-    tab.finger_up()
-  } else {
-    tab.point_at(css("main"), point.0 - page.x, point.1 - page.y)
-    tab.pointer_down()
-    tab.pointer_up()
-  }
 }
 
 // The texts are in type of 11 pixels or more, going by a line that's 1.2 times its type's size.

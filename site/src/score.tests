@@ -1,8 +1,11 @@
 import random
-import test_tabs { BrowserTab, css, open_blank_tab, open_tab, wait }
+import test_tabs { BrowserTab, css, open_tab, wait }
+import ./driving {
+  Screen, choose_pattern, desktop, open_at_row, open_on, open_on_phone, phone, press_at,
+}
 import ./reading {
-  Listener, Screen, belt_name, choose_pattern, chords_heard, desktop, marked, newest_row, open_on,
-  phone, press_at, stretches, twists, yarns_in,
+  Listener, belt_name, chords_heard, counts, marked, newest_row, stretches, tallies, twists,
+  yarns_in,
 }
 import ./samples { long_link, order_link, two_cards_link }
 import ./speaker { Speaker }
@@ -81,13 +84,11 @@ test "after an edit there's no mark until the piece begins, but a change of touc
   expect marked(tab) == 1
 }
 
-fn counts(tab: BrowserTab) -> List<Text> { tab.texts(css(".warp .tally")) }
-
 test "choosing a row weaves those before it in silence, plays on from it, and saves nothing" {
   tab = open_tab(order_link("ABA", limit: 4))
   tab.click("Play from row 11, section A")
   expect chords_heard() == [[:g4, :d4]] and belt_name(tab) == "A belt of 11 rows"
-  expect counts(tab)[0] == "6 − 4 =" and twists(tab) == ["+2", "0"] and marked(tab) == 11
+  expect tallies(tab)[0] == "6 − 4 =" and twists(tab) == ["+2", "0"] and marked(tab) == 11
   wait(800ms)
   expect chords_heard() == [[:g4, :d4], [:a5, :d4]] and marked(tab) == 12
   expect tab.stored_keys(:local) == [] and tab.address() == order_link("ABA", limit: 4)
@@ -100,7 +101,7 @@ test "choosing a row weaves those before it in silence, plays on from it, and sa
 test "a row inside an unwinding can be chosen, and that unwinding is finished" {
   tab = open_tab(order_link("ABA", limit: 4))
   tab.click("Play from row 7, unwinding")
-  expect counts(tab)[0] == "4 − 2 =" and twists(tab)[0] == "+2"
+  expect counts(tab)[0] == "4 − 2 = +2"
   wait(1600ms)
   expect belt_name(tab) == "A belt of 9 rows" and twists(tab) == ["0", "0"]
 }
@@ -119,8 +120,7 @@ test "a row that's chosen while the loom plays is heard at once, and gets a whol
 
 test "every row gives the colors, notes and counts that weaving there from New belt does" {
   set_time_limit(120s)
-  tab = open_tab(order_link("ABA", limit: 4))
-  tab.click("New belt")
+  tab = open_at_row(order_link("ABA", limit: 4), 0)
   var woven = List<(List<Text>, Text)>()
   for _ in 0..15 {
     tab.click("One row")
@@ -154,7 +154,7 @@ test "the keyboard reaches every row of a long piece, and plays none until it's 
   for _ in 0..24 { tab.press("left") }
   expect chords_heard().is_empty()
   tab.press("enter")
-  expect chords_heard() == [[:c3]] and counts(tab) == ["24 − 0 ="] and twists(tab) == ["+24"]
+  expect chords_heard() == [[:c3]] and counts(tab) == ["24 − 0 = +24"]
   expect tab.is_visible("Unwinding, with 24 rows to go.")
 }
 
@@ -167,10 +167,7 @@ test "the strip keeps one stop for Tab when it shrinks" {
 
 test "on a phone, a swipe scrolls the strip and plays nothing, and a tap plays from that row" {
   set_time_limit(120s)
-  tab = open_blank_tab()
-  tab.add_touch_screen()
-  tab.resize(360, 740)
-  tab.visit(long_link)
+  tab = open_on_phone(long_link)
   tab.finger_down(css(".score"), 250.0, 25.0)
   tab.finger_move(css(".score"), 50.0, 25.0)
   tab.finger_up()
@@ -232,7 +229,7 @@ test "the strip goes on following its mark when a phone is turned upright" {
 
 test "the strip follows its mark from a chosen row that an arrow partly covers" {
   set_time_limit(120s)
-  tab = open_on(phone, "/")
+  tab = open_on_phone("/")
   choose_pattern(tab, "Weaver's Song")
   for target in ["New belt", "One row", css("#strip-box > .right button")] { tab.tap(target) }
   arrow = tab.bounding_box(css("#strip-box > .right"))

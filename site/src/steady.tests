@@ -1,9 +1,8 @@
 // What's pressed stays under the pointer, whatever its edit does to the rest of the page.
 import random
 import test_tabs { BrowserTab, css }
-import ./reading {
-  Listener, Screen, choose_pattern, desktop, middle_of, open_on, phone, press_at, tablet, twists,
-}
+import ./driving { Screen, choose_pattern, desktop, open_on, phone, press_at, tablet }
+import ./reading { Listener, middle_of, twists }
 import ./speaker { Speaker }
 
 with test_tabs, Speaker = Listener {}

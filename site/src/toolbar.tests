@@ -1,4 +1,5 @@
 import test_tabs { css, open_tab }
+import ./driving { choose_pattern }
 import ./reading { Listener, newest_row, stretches, twists }
 import ./speaker { Speaker }
 
@@ -8,8 +9,7 @@ test "every pattern arrives twisted, and unwinds to zero without a clash" {
   set_time_limit(120s)
   tab = open_tab("/")
   for pattern in patterns.all {
-    tab.click("Patterns")
-    tab.click(pattern.name)
+    choose_pattern(tab, pattern.name)
     expect tab.count(css(".score .unwinding .clash")) == 0
     tab.click("Unwind now")
     while tab.count(css(".doing.unwinding")) > 0 { tab.click("One row") }
@@ -28,8 +28,7 @@ test "each surprise is different" {
 test "Undo brings back a design that a pattern replaced, and Redo goes forward again" {
   tab = open_tab("/")
   tab.click(css("#threading-0-0"))
-  tab.click("Patterns")
-  tab.click("First Lesson")
+  choose_pattern(tab, "First Lesson")
   tab.click("Undo")
   expect tab.texts(css("#threading-0-0")) == ["E4"] and twists(tab).size == 14
   tab.click("Redo")
@@ -48,8 +47,7 @@ test "a change that's made twice is undone once, and Undo unpicks no weaving" {
 
 test "one pattern shows sections off, and the help explains them" {
   tab = open_tab("/")
-  tab.click("Patterns")
-  tab.click("Weaver's Song")
+  choose_pattern(tab, "Weaver's Song")
   expect stretches(tab) == ["A 8", "B 8", "A 8", "B 8", "C 8", "B 8", "Unwinding 12"]
   expect tab.count(css(".score .clash")) == 0
   tab.click("How it works")

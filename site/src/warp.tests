@@ -1,5 +1,6 @@
 import test_tabs { css, open_tab }
-import ./reading { Listener, expect_easy_to_read, open_on_phone }
+import ./driving { open_at_row, open_on_phone }
+import ./reading { Listener, expect_easy_to_read, tallies }
 import ./samples { like_cards }
 import ./speaker { Speaker }
 import ./yarn { Yarn }
@@ -21,9 +22,7 @@ test "a thread winds once round its rope for every four quarter turns" {
 
 test "a turned card is drawn with its sounding thread at the top"
     with test_tabs, Speaker = Listener {} {
-  tab = open_tab("/#c3e4g4a5s1.f-f-f-f.16.80.roll")
-  tab.click("New belt")
-  tab.click("One row")
+  tab = open_at_row("/#c3e4g4a5s1.f-f-f-f.16.80.roll", 1)
 
   // A quarter turn clockwise brings the left-hand hole to the top.
   expect (tab.attribute(css(".face"), "style") else "").contains("rotate: 90deg")
@@ -34,7 +33,7 @@ test "a turned card is drawn with its sounding thread at the top"
 
 test "a rope lies straight once its card has turned back as far as it went forward" with test_tabs {
   tab = open_tab("/#c3e4g4a5s1.fb-ff-ff-ff.16.80.roll")
-  expect tab.texts(css(".tally")) == ["8 − 8 ="]
+  expect tallies(tab) == ["8 − 8 ="]
   expect tab.attribute(css(".rope path:first-child"), "d") == strand(0, 0, false)
 }
 
@@ -62,7 +61,7 @@ test "on a phone, sixteen cards' counts are easy to read, even in the hundreds"
   plan = List<Text>.filled(4, "fb".repeat(7) + "f").join("-")
   tab = open_on_phone("/#{like_cards(16)}.{plan}.24.80.roll")
   tab.click(css("#strip-360"))
-  expect tab.texts(css(".tally")) == List.filled(16, "192 − 168 =")
+  expect tallies(tab) == List.filled(16, "192 − 168 =")
   expect_easy_to_read(tab, ".warp :is(.heading, .tally, .twist)", ".warp")
   expect not tab.overflows_horizontally(css(".warp"))
 }
