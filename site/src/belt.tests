@@ -1,6 +1,6 @@
 import random
 import test_tabs { BrowserTab, css, open_tab, wait }
-import ./driving { desktop, open_at_row, open_on, open_on_phone, phone, press_at }
+import ./driving { Pointer, desktop, open_at_row, open_on, open_on_phone, phone, press_at }
 import ./reading { Listener, chords_heard, expect_easy_to_read, middle_of, newest_row, yarns_in }
 import ./samples { long_link, two_cards_link }
 import ./speaker { Speaker }
@@ -111,12 +111,8 @@ test "a press anywhere on any row plays that row once, and no other gesture play
     y = box.y - page.y + box.height * (0.05 + 0.9 * rng.float())
     gesture = Gesture.all[turn % 4]
     (chord, heard_before) = (yarns_in(tab, row), chords_heard().size)
-    if screen.is_touch or gesture == :cancelled_touch {
-      tab.finger_down(css("main"), x, y)
-    } else {
-      tab.point_at(css("main"), x, y)
-      tab.pointer_down()
-    }
+    pointer = if gesture == :cancelled_touch { Pointer.finger } else { screen.pointer() }
+    pointer.put_down(tab, css("main"), x, y)
 
     var expected = List<List<Yarn>>()
     if gesture == :press_as_a_row_is_woven {
@@ -127,21 +123,10 @@ test "a press anywhere on any row plays that row once, and no other gesture play
 
     if gesture == :swipe {
       (dx, dy) = [(-60.0, 0.0), (0.0, -60.0), (0.0, 60.0), (30.0, 30.0)][turn / 4 % 4]
-      if screen.is_touch {
-        tab.finger_move(css("main"), x + dx, y + dy)
-      } else {
-        tab.point_at(css("main"), x + dx, y + dy)
-      }
+      pointer.slide(tab, css("main"), x + dx, y + dy)
     }
 
-    if gesture == :cancelled_touch {
-      tab.cancel_touch()
-    } else if screen.is_touch {
-      tab.finger_up()
-    } else {
-      tab.pointer_up()
-    }
-
+    if gesture == :cancelled_touch { tab.cancel_touch() } else { pointer.lift(tab) }
     if gesture is :press | :press_as_a_row_is_woven { expected.push(chord) }
     expect chords_heard()[heard_before..] == expected
   }

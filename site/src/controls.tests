@@ -1,6 +1,6 @@
 import random
 import test_tabs { BrowserTab, css, open_tab, wait }
-import ./driving { choose_pattern, open_on_phone }
+import ./driving { Pointer, choose_pattern, open_on_phone }
 import ./reading { Listener, belt_name, newest_row, tallies, twists }
 import ./samples { two_cards_link }
 import ./speaker { Speaker }
@@ -108,7 +108,7 @@ test "a drag that the system cancels puts the knob back" {
 type Ending = elsewhere | where_it_began | cancelled | scrolls_the_page
 
 // Drags the knob to `to` and then ends in this way, with `meanwhile` done on the way.
-fn drag_tempo(tab: BrowserTab, by_touch: Bool, to: Int, ending: Ending, meanwhile: fn()) {
+fn drag_tempo(tab: BrowserTab, pointer: Pointer, to: Int, ending: Ending, meanwhile: fn()) {
   from = knob_at(tab.value("Tempo").to_int() else panic("a slider holds a number"))
   path = if ending == :where_it_began { [knob_at(to), from] } else { [knob_at(to), knob_at(to)] }
   if ending == :scrolls_the_page {
@@ -116,19 +116,14 @@ fn drag_tempo(tab: BrowserTab, by_touch: Bool, to: Int, ending: Ending, meanwhil
     tab.finger_move("Tempo", knob_at(to), -60.0)
     meanwhile()
     tab.finger_up()
-  } else if by_touch or ending == :cancelled {
-    tab.finger_down("Tempo", from, 10.0)
-    tab.finger_move("Tempo", path[0], 10.0)
-    meanwhile()
-    tab.finger_move("Tempo", path[1], 10.0)
-    if ending == :cancelled { tab.cancel_touch() } else { tab.finger_up() }
   } else {
-    tab.point_at("Tempo", from, 10.0)
-    tab.pointer_down()
-    tab.point_at("Tempo", path[0], 10.0)
+    // Only a touch can be cancelled.
+    held = if ending == :cancelled { Pointer.finger } else { pointer }
+    held.put_down(tab, "Tempo", from, 10.0)
+    held.slide(tab, "Tempo", path[0], 10.0)
     meanwhile()
-    tab.point_at("Tempo", path[1], 10.0)
-    tab.pointer_up()
+    held.slide(tab, "Tempo", path[1], 10.0)
+    if ending == :cancelled { tab.cancel_touch() } else { held.lift(tab) }
   }
 }
 
@@ -148,8 +143,8 @@ fn expect_tempo(tab: BrowserTab, tempo: Int) {
 
 test "only a drag that's let go somewhere new changes the tempo, and what's shown is played" {
   set_time_limit(240s)
-  (ending, by_touch) = (each(Ending.all), each(false, true))
-  var rng = random.new(2 * Int(ending) + if by_touch { 1 } else { 0 })
+  (ending, pointer) = (each(Ending.all), each(Pointer.all))
+  var rng = random.new(2 * Int(ending) + Int(pointer))
 
   // A link can have a tempo that's between the slider's stops. Undo leads back to 60.
   var tempo = 61 + 5 * rng.below(6) + rng.below(4)
@@ -157,13 +152,13 @@ test "only a drag that's let go somewhere new changes the tempo, and what's show
   tab.set_frame_rate(10)
   for is_undone in [false, true] {
     to = if tempo < 120 { 160 + 5 * rng.below(9) } else { 30 + 5 * rng.below(9) }
-    drag_tempo(tab, by_touch, to, ending, () => if is_undone { tab.press("ctrl+z") })
+    drag_tempo(tab, pointer, to, ending, () => if is_undone { tab.press("ctrl+z") })
     tempo = if ending == :elsewhere { to } else if is_undone { 60 } else { tempo }
     expect_tempo(tab, tempo)
   }
 
   // The slider still works afterward, by pointer and by key.
-  drag_tempo(tab, by_touch, 130, :elsewhere, () => {})
+  drag_tempo(tab, pointer, 130, :elsewhere, () => {})
   tab.press_in("Tempo", "right")
   expect_tempo(tab, 135)
 }

@@ -50,15 +50,40 @@ pub fn share(tab: BrowserTab) -> Text {
   "/#{(tab.copied() else "").cut('#').1 else panic("no link was copied")}"
 }
 
+// Its points are in pixels from the target's top left corner.
+pub type Pointer = mouse | finger
+
+pub fn Screen.pointer(self) -> Pointer {
+  if @is_touch { :finger } else { :mouse }
+}
+
+pub fn Pointer.put_down(self, tab: BrowserTab, target: Str, x: F64, y: F64) {
+  match self {
+    :finger => tab.finger_down(target, x, y)
+    :mouse => {
+      tab.point_at(target, x, y)
+      tab.pointer_down()
+    }
+  }
+}
+
+pub fn Pointer.slide(self, tab: BrowserTab, target: Str, x: F64, y: F64) {
+  match self {
+    :finger => tab.finger_move(target, x, y)
+    :mouse => tab.point_at(target, x, y)
+  }
+}
+
+pub fn Pointer.lift(self, tab: BrowserTab) {
+  match self {
+    :finger => tab.finger_up()
+    :mouse => tab.pointer_up()
+  }
+}
+
 // Taps or clicks whatever is at this point of the screen.
 pub fn press_at(tab: BrowserTab, screen: Screen, point: (F64, F64)) {
   page = tab.bounding_box(css("main"))
-  if screen.is_touch {
-    tab.finger_down(css("main"), point.0 - page.x, point.1 - page.y)
-    tab.finger_up()
-  } else {
-    tab.point_at(css("main"), point.0 - page.x, point.1 - page.y)
-    tab.pointer_down()
-    tab.pointer_up()
-  }
+  screen.pointer().put_down(tab, css("main"), point.0 - page.x, point.1 - page.y)
+  screen.pointer().lift(tab)
 }

@@ -1,9 +1,7 @@
 // Turning a card by hand, from the button to the sound.
 import test_tabs { BrowserTab, css, open_tab, wait }
 import ./driving { open_at_row, open_on_phone, weave_rows }
-import ./reading {
-  Listener, belt_name, chords_heard, counts, marked, newest_row, stretches, yarns_in,
-}
+import ./reading { Listener, belt_name, chords_heard, counts, marked, newest_row, stretches, yarns_in }
 import ./samples { order_link, resting_link, two_cards_link }
 import ./speaker { Speaker }
 import ./yarn { Yarn }
