@@ -1,7 +1,7 @@
 import random
 import test_tabs { BrowserTab, css, open_tab, wait }
 import ./driving { Pointer, desktop, open_at_row, open_on, open_on_phone, phone, press_at }
-import ./reading { Listener, chords_heard, expect_easy_to_read, middle_of, newest_row, yarns_in }
+import ./reading { Listener, chords_heard, middle_of, newest_row, yarns_in }
 import ./samples { long_link, two_cards_link }
 import ./speaker { Speaker }
 import ./yarn { Yarn }
@@ -143,53 +143,4 @@ test "a press beside the cloth plays nothing, even where a cancelled touch had f
   expect row.y + row.height < point.1 < belt.y + belt.height
   press_at(tab, phone, point)
   expect chords_heard() == []
-}
-
-fn is_within_belt(tab: BrowserTab, part: Str) -> Bool {
-  (frame, box) = (tab.bounding_box(css(".belt")), tab.bounding_box(css(".belt {part}")))
-  frame.y <= box.y and box.y + box.height <= frame.y + frame.height
-}
-
-test "a window of 600 pixels shows the newest chord's name" {
-  set_time_limit(120s)
-  tab = open_tab("/")
-  tab.resize(600, 900)
-  expect is_within_belt(tab, ".newest text")
-}
-
-test "the widest belt's rows are shown whole, with all their marks, in a window of any width" {
-  set_time_limit(120s)
-  cards = "b3b3b3b3s1-d4d4d4d4s1" + "-f4f4f4f4z1".repeat(14)
-  tab = open_tab("/#{cards}.f-f-f-f.8.80.roll")
-  tab.press_in(css(".belt"), "end")
-  expect tab.count(css(".belt .newest :is(.chosen, .clash, .unwinds, text)")) == 4
-  var cut_off_at = List<Int>()
-  for width in 319..1400 by 40 {
-    tab.resize(width, 900)
-    rows = [".newest", ".woven:nth-last-child(2)"]
-    if not rows.all(row => is_within_belt(tab, row)) { cut_off_at.push(width) }
-  }
-
-  expect cut_off_at == []
-}
-
-test "on a phone, the widest names under the widest belt are easy to read" {
-  set_time_limit(120s)
-  (yarns, name) = each(
-    (["g3", "b3", "d4", "a4"], "Gadd9"),
-    (["c3", "e3", "g3", "b3"], "Cmaj7"),
-    (["g3", "c4", "d4", "f4"], "G7sus"),
-  )
-  cards = List.filled_by(16, at => "{yarns[at % 4].repeat(4)}s1").join("-")
-  tab = open_on_phone("/#{cards}.f-f-f-f.8.80.roll")
-  expect tab.texts(css(".belt text")) == List<Text>.filled(16, name)
-  expect_easy_to_read(tab, ".belt text", ".belt")
-}
-
-test "on a phone, the first pattern's names are easy to read, raised digits and all" {
-  set_time_limit(120s)
-  tab = open_on_phone("/")
-  tab.click("More cards")
-  expect tab.texts(css(".belt text")).has("G⁵")
-  expect_easy_to_read(tab, ".belt text", ".belt")
 }

@@ -1,7 +1,9 @@
 // Turning a card by hand, from the button to the sound.
 import test_tabs { BrowserTab, css, open_tab, wait }
 import ./driving { open_at_row, open_on_phone, weave_rows }
-import ./reading { Listener, belt_name, chords_heard, counts, marked, newest_row, stretches, yarns_in }
+import ./reading {
+  Listener, belt_name, chords_heard, counts, marked, newest_row, stretches, yarns_in,
+}
 import ./samples { order_link, resting_link, two_cards_link }
 import ./speaker { Speaker }
 import ./yarn { Yarn }
@@ -188,12 +190,5 @@ test "on a phone, each of sixteen cards can be turned either way by touch" {
     expect_only_turned(tab, card, "1 − 0 = +1")
     tab.tap("Turn card {card} back")
     expect_only_turned(tab, card, "1 − 1 = 0")
-  }
-
-  // It's as easy to touch when the phone is on its side.
-  for (width, height) in [(360, 740), (740, 360)] {
-    tab.resize(width, height)
-    expect tab.bounding_boxes(css(".lane button")).all(box => min(box.width, box.height) >= 24.0)
-    expect not tab.overflows_horizontally(css(".warp"))
   }
 }

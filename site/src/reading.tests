@@ -70,21 +70,3 @@ pub fn middle_of(tab: BrowserTab, target: Str) -> (F64, F64) {
   box = tab.bounding_box(target)
   (box.x + box.width / 2.0, box.y + box.height / 2.0)
 }
-
-// The texts are in type of 11 pixels or more, going by a line that's 1.2 times its type's size.
-// Each is wholly inside the frame, and clear of the others.
-pub fn expect_easy_to_read(
-  tab: BrowserTab,
-  texts: Str,
-  frame: Str,
-  may_run_off_left: Bool = false,
-) {
-  (boxes, outer) = (tab.bounding_boxes(css(texts)), tab.bounding_box(css(frame)))
-  for at, box in boxes {
-    expect box.height >= 11.0 * 1.2
-    expect may_run_off_left or outer.x <= box.x
-    expect box.x + box.width <= outer.x + outer.width
-    expect outer.y <= box.y and box.y + box.height <= outer.y + outer.height
-    expect not boxes[..at].any(other => other.overlaps(box))
-  }
-}

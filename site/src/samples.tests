@@ -3,7 +3,7 @@ import ./design { Design }
 import ./notation
 
 // These are in groups I and II.
-pub const two_cards = "c3e4g4a5s1-d4g3a3c5z2"
+const two_cards = "c3e4g4a5s1-d4g3a3c5z2"
 
 // A pass of A adds twists of +3 and 0 to the two cards, and a pass of B adds +1 and −2.
 const section_a = "fff-fbr-rrr-rrr"
@@ -24,6 +24,9 @@ pub fn order_link(order: Str, limit: Int) -> Text {
 pub fn song(rest: Str) -> Design {
   notation.parse("{two_cards}.{section_a}{rest}.80.roll") else panic("it's misspelled")
 }
+
+// Four sections and eight entries, which is the most of each.
+pub const full_order_link = "/#{two_cards}.f-b-r-r_{section_b}_b-f-r-r_r-r-r-r.ABCDABCD.2.80.roll"
 
 // One card, which takes 24 passes to reach its limit.
 pub const long_link =

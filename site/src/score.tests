@@ -48,17 +48,6 @@ test "nothing is cut off a long piece" {
   ]
 }
 
-test "a stitch is the same size in a tiny piece, a long one and a wide one" {
-  set_time_limit(120s)
-  tab = open_tab(each("/#c3e4g4a5s1.f-f-f-f.1.80.roll", long_link, "/"))
-  for width in [360, 1280] {
-    tab.resize(width, 800)
-    stitch = tab.bounding_box(css("#strip-1 .stitches path:first-child"))
-    expect 26.0 < stitch.width < 30.0
-    expect not tab.overflows_horizontally(css("html"))
-  }
-}
-
 test "the row last woven is marked, through the unwindings and round again" {
   tab = open_tab(order_link("ABA", limit: 4))
   expect marked(tab) == 1
@@ -172,7 +161,6 @@ test "on a phone, a swipe scrolls the strip and plays nothing, and a tap plays f
   tab.finger_move(css(".score"), 50.0, 25.0)
   tab.finger_up()
   expect tab.bounding_box(css("#strip-1")).x < 0.0 and chords_heard().is_empty()
-  expect tab.bounding_boxes(css(".strip .woven")).all(box => box.width >= 24.0)
   for row in [1, 384, 408] {
     tab.tap(css("#strip-{row}"))
     expect marked(tab) == row

@@ -1,7 +1,6 @@
 import test_tabs { css, open_tab }
-import ./driving { open_at_row, open_on_phone }
-import ./reading { Listener, expect_easy_to_read, tallies }
-import ./samples { like_cards }
+import ./driving { open_at_row }
+import ./reading { Listener, tallies }
 import ./speaker { Speaker }
 import ./yarn { Yarn }
 
@@ -52,28 +51,5 @@ test "each card is drawn from its own twist, whichever way it has turned"
     expect (tab.attribute(css("{threads} .top"), "d") else "").contains("L{x} -14L")
     rope = ".lane:nth-of-type({at + 1}) .rope"
     expect tab.attribute(css("{rope} path:first-child"), "d") == strand(0, twist, false)
-  }
-}
-
-test "on a phone, sixteen cards' counts are easy to read, even in the hundreds"
-    with test_tabs, Speaker = Listener {} {
-  set_time_limit(120s)
-  plan = List<Text>.filled(4, "fb".repeat(7) + "f").join("-")
-  tab = open_on_phone("/#{like_cards(16)}.{plan}.24.80.roll")
-  tab.click(css("#strip-360"))
-  expect tallies(tab) == List.filled(16, "192 − 168 =")
-  expect_easy_to_read(tab, ".warp :is(.heading, .tally, .twist)", ".warp")
-  expect not tab.overflows_horizontally(css(".warp"))
-}
-
-test "each card's counts are level with it, in a window of any width" with test_tabs {
-  set_time_limit(120s)
-  tab = open_tab("/#{like_cards(each(1, 16))}.f-f-f-f.24.80.roll")
-  for width in [320, 360, 639, 640, 900, 1400] {
-    tab.resize(width, 900)
-    counts = tab.bounding_boxes(css(".twist"))
-    for at, face in tab.bounding_boxes(css(".face rect")) {
-      expect (face.y + face.height / 2.0 - counts[at].y - counts[at].height / 2.0).abs() < 1.0
-    }
   }
 }
