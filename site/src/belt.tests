@@ -93,6 +93,17 @@ test "a press in the gap at the very middle of a row plays it" {
   expect chords_heard() == [newest_row(tab)] and newest_row(tab).size == 14
 }
 
+test "a press may slip by 16 pixels and still play its row, but not by 17" {
+  set_time_limit(120s)
+  (slip, notes) = each((16.0, 14), (17.0, 0))
+  tab = open_on(desktop, "/")
+  (page, (x, y)) = (tab.bounding_box(css("main")), middle_of(tab, css(".belt .newest .stitches")))
+  Pointer.mouse.put_down(tab, css("main"), x - page.x, y - page.y)
+  Pointer.mouse.slide(tab, css("main"), x - page.x, y - page.y + slip)
+  Pointer.mouse.lift(tab)
+  expect chords_heard().sum(chord => Int(chord.size)) == notes
+}
+
 type Gesture = press | press_as_a_row_is_woven | swipe | cancelled_touch
 
 test "a press anywhere on any row plays that row once, and no other gesture plays anything" {

@@ -1,4 +1,4 @@
-import test_tabs { css, open_tab }
+import test_tabs { BrowserTab, css, open_tab, wait }
 import ./reading { Listener, belt_name }
 import ./speaker { Speaker }
 
@@ -27,4 +27,19 @@ test "the key for unwinding does nothing if there's no twist" {
   tab.click("New belt")
   tab.press("u")
   expect belt_name(tab) == "A belt of 0 rows"
+}
+
+fn hold(tab: BrowserTab, key: Str, repeats: Int) {
+  tab.key_down(key)
+  for _ in 0..repeats { tab.key_repeat(key) }
+  tab.key_up(key)
+}
+
+test "R weaves a row each time it repeats, but W starts the loom just once" {
+  tab = open_tab("/")
+  hold(tab, "r", repeats: 3)
+  expect belt_name(tab) == "A belt of 20 rows" and tab.is_visible("Weave")
+  hold(tab, "w", repeats: 3)
+  wait(1500ms)
+  expect belt_name(tab) == "A belt of 22 rows" and tab.is_visible("Pause")
 }

@@ -1,7 +1,7 @@
 import random
 import test_tabs { BrowserTab, css, open_tab, wait }
-import ./driving { Pointer, choose_pattern, open_on_phone }
-import ./reading { Listener, belt_name, newest_row, tallies, twists }
+import ./driving { Pointer, Screen, choose_pattern, desktop, open_on, open_on_phone, press_at }
+import ./reading { Listener, belt_name, newest_row, saved_design, tallies, twists }
 import ./samples { two_cards_link }
 import ./speaker { Speaker }
 
@@ -92,6 +92,28 @@ test "a drag that ends where it began leaves a tempo that's between the slider's
   expect tab.texts(css(".tempo")) == ["45 rows/min"]
   tab.click("Undo")
   expect tab.texts(css(".tempo")) == ["72 rows/min"]
+}
+
+test "a key moves the tempo to the slider's next stop, which is saved and is one step for Undo" {
+  set_time_limit(120s)
+  (key, tempo) = each(("right", 75), ("left", 65))
+  tab = open_on(desktop, two_cards_link(tempo: 72))
+  tab.press_in("Tempo", key)
+  expect tab.texts(css(".tempo")) == ["{tempo} rows/min"]
+  expect saved_design(tab) == two_cards_link(tempo: tempo)[2..]
+  tab.click("Undo")
+  expect tab.texts(css(".tempo")) == ["72 rows/min"]
+}
+
+test "one click or tap at the slider's end is one step for Undo" {
+  set_time_limit(120s)
+  screen = Screen { ..desktop, is_touch: each(false, true) }
+  tab = open_on(screen, "/")
+  slider = tab.bounding_box("Tempo")
+  press_at(tab, screen, (slider.x + slider.width - 2.0, slider.y + 10.0))
+  expect tab.texts(css(".tempo")) == ["200 rows/min"]
+  tab.click("Undo")
+  expect tab.texts(css(".tempo")) == ["60 rows/min"] and tab.is_disabled("Undo")
 }
 
 test "a drag that the system cancels puts the knob back" {

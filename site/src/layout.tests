@@ -104,6 +104,22 @@ test "at every width the loom can be read, and touched on a touch screen" {
   }
 }
 
+test "a window that's too narrow has the cards under the belt, and Weave above it" {
+  set_time_limit(120s)
+  (is_touch, wide_enough) = each((false, 768), (true, 960))
+  tab = open_on(Screen { ..desktop, is_touch }, "/")
+  for width in [wide_enough - 1, wide_enough] {
+    tab.resize(width, 900)
+    (belt, warp) = (tab.bounding_box(css(".belt")), tab.bounding_box(css(".warp")))
+    weave = tab.bounding_box("Weave")
+    if width < wide_enough {
+      expect warp.y >= belt.y + belt.height and weave.y + weave.height <= belt.y
+    } else {
+      expect warp.y == belt.y and warp.x >= belt.x + belt.width and weave.y >= belt.y + belt.height
+    }
+  }
+}
+
 // The belt
 
 fn is_within_belt(tab: BrowserTab, part: Str) -> Bool {

@@ -62,6 +62,11 @@ pub fn marked(tab: BrowserTab) -> Int? {
   (try (try tab.attribute(mark, "id")).strip_prefix("strip-")).to_int()
 }
 
+// The design that the browser keeps, as it's written in a link.
+pub fn saved_design(tab: BrowserTab) -> Text? {
+  (try tab.stored(:local, "card-woven-chords.design")).replace("\"", "")
+}
+
 pub fn chords_heard() -> List<List<Yarn>> {
   Speaker.play.calls.map(call => call.args.plucks.map(pluck => pluck.yarn))
 }

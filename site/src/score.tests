@@ -193,6 +193,24 @@ test "the strip follows its mark, to the end and round again, until it's scrolle
   expect marked(tab) == 2 and is_in_sight(tab, rows) and not is_in_sight(tab, 2)
 }
 
+test "while there's no mark, the strip remembers whether it was scrolled away" {
+  set_time_limit(120s)
+  is_scrolled_away = each(false, true)
+  tab = open_on_phone("/")
+  expect is_in_sight(tab, 1) and marked(tab) == 16 and not shows_at_all(tab, 16)
+  tab.tap("One row")
+  expect marked(tab) == 17 and is_in_sight(tab, 17)
+  if is_scrolled_away { tab.scroll_by(css("#strip-box"), 2000.0, 0.0) }
+  for button in ["Unwind now", "Pause"] { tab.tap(button) }
+  while marked(tab) is none { tab.press("r") }
+  expect marked(tab) == 1
+  if is_scrolled_away {
+    expect is_in_sight(tab, 48) and not shows_at_all(tab, 1)
+  } else {
+    expect is_in_sight(tab, 1)
+  }
+}
+
 // Weaves on to the last row of Weaver's Song, and gives the rows whose marks weren't in sight.
 fn marks_lost_in_song(tab: BrowserTab) -> List<Int> {
   var lost = List<Int>()

@@ -2,7 +2,7 @@
 import random
 import test_tabs { BrowserTab, css }
 import ./driving { Screen, choose_pattern, desktop, open_on, phone, press_at, tablet }
-import ./reading { Listener, middle_of, twists }
+import ./reading { Listener, middle_of, saved_design, twists }
 import ./speaker { Speaker }
 
 with test_tabs, Speaker = Listener {}
@@ -27,7 +27,7 @@ test "two presses in one place make a step of the plan a rest, and change nothin
   bring_just_in_sight(tab, screen, css("#plan"))
   point = middle_of(tab, css("#plan-1-0"))
   for _ in 0..2 { press_at(tab, screen, point) }
-  saved = tab.stored(:local, "card-woven-chords.design") else ""
+  saved = saved_design(tab) else ""
   expect saved.contains(".ffffffff-rfffffff-ffffffff-rrrrrrrr_")
 }
 

@@ -1,5 +1,5 @@
 import test_tabs { BrowserTab, css, open_tab }
-import ./reading { Listener, belt_name, newest_row, twists, yarns_in }
+import ./reading { Listener, belt_name, newest_row, saved_design, twists, yarns_in }
 import ./speaker { Speaker }
 
 with test_tabs, Speaker = Listener {}
@@ -66,6 +66,16 @@ test "cards come and go at both edges, within limits, even during an unwinding" 
   expect belt_name(tab) == "A belt of 16 rows"
   for _ in 0..7 { tab.click("Fewer cards") }
   expect newest_row(tab) == [:e5, :e5] and tab.is_disabled("Fewer cards")
+}
+
+test "a lone card grows by pairs to fifteen" {
+  set_time_limit(120s)
+  tab = open_tab("/#c3e4g4a5s1.f-f-f-f.24.80.roll")
+  expect tab.is_disabled("Fewer cards")
+  tab.click("More cards")
+  expect saved_design(tab) == "c3e4g4a5z1-c3e4g4a5s1-c3e4g4a5z1.f-f-f-f.24.80.roll"
+  for _ in 0..6 { tab.click("More cards") }
+  expect twists(tab).size == 15 and tab.is_disabled("More cards")
 }
 
 test "the arrow keys move about the chart, which keeps one stop for Tab when it shrinks" {
