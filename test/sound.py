@@ -4,20 +4,13 @@
 A page test's Speaker is a fake, so only this hears what speaker.stet really plays.
 """
 import cmath
-import http.server
-import json
 import math
-import os
-import queue
-import shutil
-import signal
-import subprocess
 import sys
-import tempfile
-import threading
 from pathlib import Path
 
-SITE = Path(os.environ["SITE"])
+import built_page
+
+RECORDER = Path(__file__).with_name("recorder.js").read_text()
 RATE = 44100
 
 # The page plays a row this many seconds after it's asked to.
@@ -44,81 +37,11 @@ TWO_CARDS = "c5f4a4d5s1-c5e5g4b4z1"
 PLUCKED = 0.015
 
 
-class Site(http.server.SimpleHTTPRequestHandler):
-    """Serves the built page with recorder.js added, and takes the recording."""
-
-    def __init__(self, *args):
-        super().__init__(*args, directory=SITE)
-
-    def do_GET(self):
-        if self.path == "/":
-            page = (SITE / "index.html").read_text()
-            page = page.replace("<title>", '<script src="/recorder"></script><title>')
-            self.reply("text/html", page)
-        elif self.path == "/recorder":
-            self.reply("text/javascript", Path(__file__).with_name("recorder.js").read_text())
-        elif self.path == "/script":
-            self.reply("application/json", json.dumps(self.server.script))
-        else:
-            super().do_GET()
-
-    def do_POST(self):
-        recording = json.loads(self.rfile.read(int(self.headers["Content-Length"])))
-        self.reply("text/plain", "")
-        self.server.recordings.put(recording)
-
-    def reply(self, content_type, text):
-        self.send_response(200)
-        self.send_header("Content-Type", content_type)
-        self.end_headers()
-        self.wfile.write(text.encode())
-
-    def log_message(self, *_):
-        pass
-
-
-def start_chromium(address, profile):
-    names = [os.environ.get("CHROME"), os.environ.get("CHROME_PATH"), "chromium", "google-chrome"]
-    program = next((name for name in names if name and shutil.which(name)), None)
-    if not program:
-        sys.exit("Chromium isn't on the PATH.")
-    flags = ["--headless", "--disable-background-networking", f"--user-data-dir={profile}"]
-    if os.environ.get("STET_NO_BROWSER_SANDBOX") == "1":
-        flags.append("--no-sandbox")
-    return subprocess.Popen(
-        [program, *flags, address],
-        env={**os.environ, "TMPDIR": profile},
-        stdout=subprocess.DEVNULL,
-        stderr=subprocess.DEVNULL,
-        start_new_session=True,
-    )
-
-
-def record(design, script):
-    with (
-        http.server.ThreadingHTTPServer(("127.0.0.1", 0), Site) as server,
-        tempfile.TemporaryDirectory(ignore_cleanup_errors=True) as profile,
-    ):
-        server.script, server.recordings = script, queue.Queue()
-        threading.Thread(target=server.serve_forever, daemon=True).start()
-        chromium = start_chromium(f"http://127.0.0.1:{server.server_port}/#{design}", profile)
-        try:
-            return server.recordings.get(timeout=120)
-        except queue.Empty:
-            return {"error": "Chromium sent no recording."}
-        finally:
-            os.killpg(chromium.pid, signal.SIGKILL)
-            chromium.wait()
-            server.shutdown()
-
-
 class Recording:
     """What the page wove and played for presses `gap` seconds apart. None presses nothing."""
 
     def __init__(self, design, presses, gap):
-        recorded = record(design, dict(presses=presses, gap=gap, rate=RATE))
-        if "error" in recorded:
-            sys.exit(recorded["error"])
+        recorded = built_page.run(RECORDER, design, dict(presses=presses, gap=gap, rate=RATE))
         self.samples = recorded["samples"]
 
         # The belt's newest row after each press, named by the basket's yarns of the same colors.
