@@ -7,8 +7,8 @@ import ./controls { Controls }
 import ./loom { Loom }
 import ./ordering { Ordering }
 import ./piece { Piece }
-import ./score { Score }
 import ./steady
+import ./strip { Strip }
 import ./threading { Threading }
 import ./planning { Planning }
 import ./toolbar { Toolbar }
@@ -52,7 +52,7 @@ view Page() {
       <Controls/>
     </section>
     <div class="panel">
-      <Score
+      <Strip
         design={workshop.design}
         mark={workshop.loom.mark}
         on.choose={player.play_from(value)}

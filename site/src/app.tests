@@ -5,9 +5,9 @@ with test_tabs
 
 test "the whole piece is drawn and described" {
   tab = open_tab("/")
-  expect tab.count(css(".score .planned .woven")) == 32
-  expect tab.count(css(".score .unwinding .woven")) == 16
-  expect tab.texts(css(".score p")) == [
+  expect tab.count(css(".piece .planned .woven")) == 32
+  expect tab.count(css(".piece .unwinding .woven")) == 16
+  expect tab.texts(css(".piece p")) == [
     "Your plan makes 2 passes: 32 rows, with no clashes.",
     "The unwinding takes 16 rows, with no clashes. Turning straight back would have 2.",
   ]

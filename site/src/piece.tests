@@ -70,7 +70,7 @@ test "packs that only turn forward are unwound with no needless clash" {
 }
 
 // Each row's notes, unless it's in an unwinding.
-fn score_of(rest: Str) -> List<Text> {
+fn notes_of(rest: Str) -> List<Text> {
   Piece(song(rest)).rows.map(row => {
     if row.unwinds() { "unwinds" } else { row.yarns().map(yarn => yarn.label()).join(" ") }
   })
@@ -81,23 +81,23 @@ const first_pass: List<Text> = ["E4 G3", "G4 D4", "A5 D4"]
 fn unwinds(rows: Size) -> List<Text> { List.filled(rows, "unwinds") }
 
 test "an order of one entry loops until the limit" {
-  expect score_of(".4") == first_pass + ["C3 G3", "E4 D4", "G4 D4"] + unwinds(6)
+  expect notes_of(".4") == first_pass + ["C3 G3", "E4 D4", "G4 D4"] + unwinds(6)
 }
 
 test "an entry that reaches the limit is finished first, and the order ends with no twist" {
-  expect score_of("_fr-bb-rr-rr.ABA.4")
+  expect notes_of("_fr-bb-rr-rr.ABA.4")
     == first_pass + ["C3 C5", "C3 A3"] + unwinds(4) + first_pass + unwinds(3)
 }
 
 test "below the limit, twist is carried from one entry to the next" {
-  expect score_of("_fr-bb-rr-rr.ABA.24")
+  expect notes_of("_fr-bb-rr-rr.ABA.24")
     == first_pass + ["C3 C5", "C3 A3", "E4 C5", "G4 A3", "A5 A3"] + unwinds(7)
 }
 
 test "an order that undoes its own twist has no unwinding" {
-  expect score_of("_bbb-bfr-rrr-rrr.AB.24") == first_pass + ["G4 C5", "E4 D4", "C3 D4"]
+  expect notes_of("_bbb-bfr-rrr-rrr.AB.24") == first_pass + ["G4 C5", "E4 D4", "C3 D4"]
 }
 
 test "a piece goes on past a middle entry that leaves no twist" {
-  expect score_of("_bbb-bfr-rrr-rrr.ABA.24")[6..] == first_pass + unwinds(3)
+  expect notes_of("_bbb-bfr-rrr-rrr.ABA.24")[6..] == first_pass + unwinds(3)
 }

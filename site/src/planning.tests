@@ -59,13 +59,13 @@ test "a plan has from one step to sixteen, and may need no unwinding" {
   tab = open_tab("/")
   expect tab.is_disabled("More steps")
   for _ in 0..8 { tab.click("Fewer steps") }
-  expect tab.texts(css(".score p")) == [
+  expect tab.texts(css(".piece p")) == [
     "Your plan makes 1 pass: 8 rows, with no clashes.",
     "The unwinding isn't needed, since this plan undoes its own twist.",
   ]
   tab.click("More steps")
   expect turns_of(tab, 0) == "ffffbbbbb"
-  expect tab.texts(css(".score p.planned"))
+  expect tab.texts(css(".piece p.planned"))
     == ["Your plan makes 16 passes: 144 rows, with no clashes."]
   for _ in 0..8 { tab.click("Fewer steps") }
   expect turns_of(tab, 0) == "f" and tab.is_disabled("Fewer steps")

@@ -3,7 +3,7 @@ import ./reading { Listener, belt_name, chords_heard, newest_row, twists, yarns_
 
 with test_tabs, Speaker = Listener {}
 
-test "through a whole piece, the notes heard are the colors woven, as the score foretold" {
+test "through a whole piece, the notes heard are the colors woven, as the strip foretold" {
   set_time_limit(120s)
   tab = open_tab("/")
   tab.click("New belt")
@@ -12,7 +12,7 @@ test "through a whole piece, the notes heard are the colors woven, as the score 
   for (part, before, rows) in [("planned", 0, 32), ("unwinding", 32, 16)] {
     for row in 1..=rows {
       expect chords_heard().last() == newest_row(tab)
-      expect newest_row(tab) == yarns_in(tab, ".score .{part} #strip-{before + row}")
+      expect newest_row(tab) == yarns_in(tab, ".piece .{part} #strip-{before + row}")
       if row == 16 and part == "unwinding" { expect twists(tab) == List.filled(14, "0") }
       wait(1s)
     }

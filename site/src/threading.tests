@@ -46,16 +46,16 @@ test "changes are mirrored until that's switched off" {
   expect shown(tab, group_row, [3, 10]) == ["II", "I"]
 }
 
-test "a clash is flagged on the chart, and counted and marked on the score" {
+test "a clash is flagged on the chart, and counted and marked on the strip" {
   tab = open_tab("/")
   expect tab.texts(css("#threading .chord")) == ["Am", "F", "C", "G⁵"]
   tab.click(cell(1, 0))
   expect tab.texts(css("#threading .chord")) == ["Am", "clash", "C", "G⁵"]
 
   // The edge cards bring up their second hole four times in each of two passes.
-  expect tab.texts(css(".score p.planned"))
+  expect tab.texts(css(".piece p.planned"))
     == ["Your plan makes 2 passes: 32 rows, with 8 clashes."]
-  expect tab.count(css(".score .planned .clash")) == 8
+  expect tab.count(css(".piece .planned .clash")) == 8
 }
 
 test "cards come and go at both edges, within limits, even during an unwinding" {

@@ -10,7 +10,7 @@ test "every pattern arrives twisted, and unwinds to zero without a clash" {
   tab = open_tab("/")
   for pattern in patterns.all {
     choose_pattern(tab, pattern.name)
-    expect tab.count(css(".score .unwinding .clash")) == 0
+    expect tab.count(css(".piece .unwinding .clash")) == 0
     tab.click("Unwind now")
     while tab.count(css(".doing.unwinding")) > 0 { tab.click("One row") }
     expect twists(tab) == List.filled(pattern.design.cards.size, "0")
@@ -49,7 +49,7 @@ test "one pattern shows sections off, and the help explains them" {
   tab = open_tab("/")
   choose_pattern(tab, "Weaver's Song")
   expect stretches(tab) == ["A 8", "B 8", "A 8", "B 8", "C 8", "B 8", "Unwinding 12"]
-  expect tab.count(css(".score .clash")) == 0
+  expect tab.count(css(".piece .clash")) == 0
   tab.click("How it works")
   expect tab.has_text(css("dialog"), "The order lists up to eight entries")
 }

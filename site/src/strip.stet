@@ -9,7 +9,7 @@ import ./piece { Piece, count_clashes }
 import ./sideways { Sideways }
 
 // `mark` is the number of the row that was last woven, and `on.choose` is given a row's number.
-pub view Score(design: Design, mark: Int?, on.choose: Int) {
+pub view Strip(design: Design, mark: Int?, on.choose: Int) {
   live piece = Piece(design)
 
   // The strip is one stop for the Tab key, and the arrows move along it.
@@ -43,7 +43,7 @@ pub view Score(design: Design, mark: Int?, on.choose: Int) {
     Window.focus("strip-{to + 1}")
   }
 
-  <section class="score" aria-label="The whole piece">
+  <section class="piece" aria-label="The whole piece">
     <Sideways id="strip" on.scroll={following.note_scrolling()}>
       <div
         class="strip"

@@ -1,4 +1,4 @@
-.score { display: grid; grid-template-columns: minmax(0, 1fr); gap: 0.25rem; padding: 0.5rem 1rem 1rem }
+.piece { display: grid; grid-template-columns: minmax(0, 1fr); gap: 0.25rem; padding: 0.5rem 1rem 1rem }
 .totals { display: flex; flex-wrap: wrap; justify-content: center; gap: 0.25rem 2rem; text-align: center }
 p { margin: 0; color: var(--muted-foreground); font-size: 0.875rem }
 .planned { --part: var(--linen) }

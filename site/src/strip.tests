@@ -17,7 +17,7 @@ test "each entry is lettered, each unwinding is marked, and the words total them
   expect stretches(tab) == ["A 3", "B 2", "Unwinding 4", "A 3", "Unwinding 3"]
   expect [4, 5, 11].map(row => yarns_in(tab, "#strip-{row}"))
     == [[:c3, :c5], [:c3, :a3], [:g4, :d4]]
-  expect tab.texts(css(".score p")) == [
+  expect tab.texts(css(".piece p")) == [
     "Your plan makes 3 passes: 8 rows, with no clashes.",
     "The 2 unwindings take 7 rows, with no clashes.",
   ]
@@ -30,19 +30,19 @@ test "a lone entry is lettered at each pass" {
 test "clashes are totaled over every entry and every unwinding" {
   // Only the second holes clash. Each A passes them, and each unwinding can step round them.
   tab = open_tab("/#d4f4g4a4s1-d4e4g4a4s1.ff-rr-rr-rr.AAA.2.80.roll")
-  expect tab.texts(css(".score p")) == [
+  expect tab.texts(css(".piece p")) == [
     "Your plan makes 3 passes: 6 rows, with 3 clashes.",
     "The 3 unwindings take 9 rows, with no clashes. Turning straight back would have 3.",
   ]
 
   tab.visit("/#e4e4e4e4s1-f4f4f4f4s1.ff-rr-rr-rr.AA.2.80.roll")
-  expect tab.texts(css(".score p.unwinding")) == ["The 2 unwindings take 4 rows, with 4 clashes."]
+  expect tab.texts(css(".piece p.unwinding")) == ["The 2 unwindings take 4 rows, with 4 clashes."]
 }
 
 test "nothing is cut off a long piece" {
   tab = open_tab(long_link)
   expect stretches(tab) == List<Text>.filled(24, "A 16") + ["Unwinding 24"]
-  expect tab.texts(css(".score p")) == [
+  expect tab.texts(css(".piece p")) == [
     "Your plan makes 24 passes: 384 rows, with no clashes.",
     "The unwinding takes 24 rows, with no clashes.",
   ]
@@ -157,8 +157,8 @@ test "the strip keeps one stop for Tab when it shrinks" {
 test "on a phone, a swipe scrolls the strip and plays nothing, and a tap plays from that row" {
   set_time_limit(120s)
   tab = open_on_phone(long_link)
-  tab.finger_down(css(".score"), 250.0, 25.0)
-  tab.finger_move(css(".score"), 50.0, 25.0)
+  tab.finger_down(css(".piece"), 250.0, 25.0)
+  tab.finger_move(css(".piece"), 50.0, 25.0)
   tab.finger_up()
   expect tab.bounding_box(css("#strip-1")).x < 0.0 and chords_heard().is_empty()
   for row in [1, 384, 408] {
