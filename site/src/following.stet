@@ -1,60 +1,59 @@
 // Scrolls the strip to keep its mark in sight, unless the player has scrolled the mark away.
-import browser
-import page { Rect }
+import ./sideways { Scroller, Sideways }
 
-const arrow_width = 16.0
+const box = Scroller { id: "strip" }
 
-// The row that has the mark, or had it last.
-var marked: Int? = none
+// The id of the row that has the mark, or had it last. It's none only as the page opens.
+var marked: HtmlName? = none
 
 // Only the player's own scrolling sets this, since a change of screen can hide the mark too.
 var is_scrolled_away = false
 
-// How far the strip was scrolled when that was last looked at.
+// Where the strip was last seen or put. The page's own scrolling is told from the player's by this.
 var position = 0.0
 
-fn strip_box() -> HTMLDivElement { document.element("div#strip-box") }
+// The box that the strip is in. `mark_id` is the id of the marked row among its children.
+pub view Following(mark_id: HtmlName?, children: view()) {
+  task follow_mark {
+    restart on mark_id
 
-// The browser reports a scroll a frame late, so whatever depends on one calls this first.
-pub fn note_scrolling() {
-  box = strip_box()
-  was = replace(edit @position, box.scroll_left)
+    row = mark_id else return
+    if @marked is none {
+      // The page opens on the start of the piece, wherever its mark is.
+      @marked = row
+    } else {
+      await next_draw()
+      follow_to(row)
+    }
+  }
 
-  // A wider window or a shorter piece pulls the strip back to its new end, as no player can.
-  is_pulled_back = F64(box.scroll_width - box.client_width - 1) <= @position < was
-  if @position != was and not is_pulled_back { @is_scrolled_away = is_mark_out_of_sight() }
+  <Sideways id={box.id} on.scroll={note_scrolling()}>children()</Sideways>
 }
 
+// The strip scrolls only here, as the mark moves. If it was scrolled away it stays put, until the
+// mark is in sight again, either on the row that it leaves or on this one.
+fn follow_to(row: HtmlName) {
+  note_scrolling()
+  @is_scrolled_away = @is_scrolled_away and is_mark_out_of_sight() and box.hides(row)
+  @marked = row
+  if @is_scrolled_away { return }
+  box.bring_in_sight(row)
+  @position = box.position()
+}
+
+// Follows the mark again, wherever the strip has been scrolled to.
 pub fn resume() {
   note_scrolling()
   @is_scrolled_away = false
 }
 
-// A mark that has come back into sight, where it was or where it goes, is followed again.
-pub fn note_mark(number: Int) {
-  note_scrolling()
-  was_out_of_sight = is_mark_out_of_sight()
-  @marked = number
-  @is_scrolled_away = @is_scrolled_away and was_out_of_sight and is_mark_out_of_sight()
+// The browser reports a scroll a frame late, so whatever depends on one calls this first.
+fn note_scrolling() {
+  was = replace(edit @position, box.position())
+
+  // A wider window or a shorter piece pulls the strip back to its new end, as no player can.
+  is_pulled_back = @position < was and box.is_at_end()
+  if @position != was and not is_pulled_back { @is_scrolled_away = is_mark_out_of_sight() }
 }
 
-pub fn keep_up() {
-  (box, row) = box_and_mark() else return
-  if @is_scrolled_away or hidden_width(box, row) <= 0.0 { return }
-  strip_box().scroll_by(row.x - box.x - 2.0 * arrow_width, 0)
-  @position = strip_box().scroll_left
-}
-
-fn is_mark_out_of_sight() -> Bool {
-  (box, row) = box_and_mark() else return false
-  hidden_width(box, row) >= row.width
-}
-
-fn box_and_mark() -> (Rect, Rect)? {
-  (try page.rect("#strip-box"), try page.rect("#strip-{try @marked}"))
-}
-
-// How far the row reaches under one of the arrows, or beyond it.
-fn hidden_width(box: Rect, row: Rect) -> F64 {
-  max(box.x - row.x, row.x + row.width - box.x - box.width) + arrow_width
-}
+fn is_mark_out_of_sight() -> Bool { @marked is some(row) and box.hides(row) }

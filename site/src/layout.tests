@@ -3,6 +3,7 @@ import test_tabs { BrowserTab, css, open_tab }
 import ./driving { Screen, desktop, open_on, open_on_phone }
 import ./reading { Listener, tallies }
 import ./samples { full_order_link, like_cards, long_link, resting_link }
+import ./sideways { arrow_width }
 import ./speaker { Speaker }
 
 with test_tabs, Speaker = Listener {}
@@ -221,4 +222,10 @@ test "on a phone, each row of the strip is wide enough to touch" {
   set_time_limit(120s)
   tab = open_on_phone(long_link)
   expect tab.bounding_boxes(css(".strip .woven")).all(box => box.width >= 24.0)
+}
+
+test "the strip's arrows are as wide as its following takes them to be" {
+  set_time_limit(120s)
+  arrows = open_on_phone("/").bounding_boxes(css("#strip-box > .more"))
+  expect arrows.map(arrow => arrow.width) == [arrow_width, arrow_width]
 }

@@ -3,10 +3,9 @@ import icons { Icon }
 import widgets/list_keys
 import ./cloth { Stitches, lane_width, row_length }
 import ./design { Design, letter }
-import ./following
+import ./following { Following }
 import ./loom { Row }
 import ./piece { Piece, count_clashes }
-import ./sideways { Sideways }
 
 // `mark` is the number of the row that was last woven, and `on.choose` is given a row's number.
 pub view Strip(design: Design, mark: Int?, on.choose: Int) {
@@ -15,20 +14,6 @@ pub view Strip(design: Design, mark: Int?, on.choose: Int) {
   // The strip is one stop for the Tab key, and the arrows move along it.
   var visited = 1
   live tab_stop = min(@visited, @piece.rows.size)
-
-  // When the page opens, the strip shows the start of the piece until the mark first moves.
-  var first_mark = mark
-  var has_moved = false
-
-  task follow_mark {
-    restart on mark
-
-    if mark != @first_mark { @has_moved = true }
-    number = mark else return
-    await next_draw()
-    following.note_mark(number)
-    if @has_moved { following.keep_up() }
-  }
 
   fn choose(number: Int) {
     following.resume()
@@ -40,11 +25,11 @@ pub view Strip(design: Design, mark: Int?, on.choose: Int) {
     move = list_keys.move_for(event.key, :row) else return
     to = list_keys.item_after(move, @tab_stop - 1, @piece.rows.size, :stop, _ => true) else return
     event.prevent_default()
-    Window.focus("strip-{to + 1}")
+    Window.focus(row_id(to + 1))
   }
 
   <section class="piece" aria-label="The whole piece">
-    <Sideways id="strip" on.scroll={following.note_scrolling()}>
+    <Following mark_id={mark.map(row_id)}>
       <div
         class="strip"
         role="group"
@@ -68,7 +53,7 @@ pub view Strip(design: Design, mark: Int?, on.choose: Int) {
           </div>
         }
       </div>
-    </Sideways>
+    </Following>
     <div class="totals">
       <p class="planned"><strong>"Your plan"</strong>" {describe_plan(@piece)}"</p>
       <UnwindingTotals piece={@piece}/>
@@ -77,13 +62,15 @@ pub view Strip(design: Design, mark: Int?, on.choose: Int) {
   </section>
 }
 
+fn row_id(number: Int) -> HtmlName { "strip-{number}" }
+
 view StripRow(row: Row, ...button) {
   live half_width = row.stitches.size * lane_width / 2
   live part = if row.place is some(place) { "section {letter(place.section)}" } else { "unwinding" }
 
   <button
     class="plain woven"
-    id="strip-{row.number}"
+    id={row_id(row.number)}
     aria-label="Play from row {row.number}, {@part}"
     ...
   >

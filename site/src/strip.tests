@@ -8,6 +8,7 @@ import ./reading {
   yarns_in,
 }
 import ./samples { long_link, order_link, two_cards_link }
+import ./sideways { arrow_width }
 import ./speaker { Speaker }
 
 with test_tabs, Speaker = Listener {}
@@ -250,7 +251,7 @@ test "the strip follows its mark from a chosen row that an arrow partly covers" 
 // Whether any of the row can be seen between the arrows.
 fn shows_at_all(tab: BrowserTab, number: Int) -> Bool {
   (box, row) = (tab.bounding_box(css("#strip-box")), tab.bounding_box(css("#strip-{number}")))
-  box.x + 16.0 < row.x + row.width and row.x < box.x + box.width - 16.0
+  box.x + arrow_width < row.x + row.width and row.x < box.x + box.width - arrow_width
 }
 
 fn strip_left(tab: BrowserTab) -> F64 { tab.bounding_box(css(".strip")).x }
@@ -312,7 +313,7 @@ test "choosing a row that's wholly in sight doesn't scroll the strip" {
   tab.scroll_by(css("#strip-box"), 1600.0, 0.0)
   (box, before) = (tab.bounding_box(css("#strip-box")), strip_left(tab))
   rows = tab.bounding_boxes(css(".strip .woven"))
-  first = rows.find_where(row => row.x >= box.x + 16.0) else panic("a row is in sight")
+  first = rows.find_where(row => row.x >= box.x + arrow_width) else panic("a row is in sight")
   press_at(tab, desktop, (rows[first].x + 8.0, rows[first].y + 8.0))
   expect marked(tab) == first + 1 and strip_left(tab) == before
 }
