@@ -1,6 +1,6 @@
 // Draws the newest part of the belt, which grows at its right-hand end.
 import browser
-import widgets/list_keys
+import ./arrows { Cell, Control, Grid }
 import ./chord
 import ./cloth { Stitches, lane_width, lane_y, row_length, stitch_reach }
 import ./loom { Loom, Row }
@@ -30,16 +30,15 @@ pub view Belt(loom: Loom, on.touch: Row) {
     if moved <= slack { on.touch(press.row) }
   }
 
+  // The belt itself keeps the focus. Its arrows choose a row and play it, and there's none chosen
+  // at first, or once that row has gone out of sight.
   fn touch_by_key(event: KeyEvent) {
-    if event.alt or event.meta { return }
+    if Control.belt.ignores(event) { return }
     rows = loom.belt[max(loom.belt.size - rows_in_sight(), 0)..]
-    from = rows.find_where(row => row.number == @chosen)
-    to = match list_keys.move_for(event.key, :row) {
-      some(move) => list_keys.item_after(move, from, rows.size, :stop, _ => true)
-      none => if event.key is "Enter" | " " { from } else { none }
-    }
-
-    row = rows[to else return]
+    grid = Grid { control: :belt, columns: rows.size }
+    from = rows.find_where(row => row.number == @chosen).map(column => Cell { column })
+    to = if event.key is "Enter" | " " { from } else { grid.cell_after(event, from) }
+    row = rows[to?.column else return]
     event.prevent_default()
     @chosen = row.number
     on.touch(row)

@@ -1,8 +1,6 @@
 // A grid of small buttons. It's one stop for the Tab key, and the arrows move about inside it.
-import widgets/list_keys
+import ./arrows { Cell, Grid }
 import ./sideways { Sideways }
-
-pub data Cell { row: Int, column: Int }
 
 // `before` and `after` are drawn at the two ends of each row.
 pub view Chart(
@@ -15,23 +13,13 @@ pub view Chart(
   after: view(Int),
   on.pick: Cell,
 ) {
-  var visited = Cell { row: 0, column: 0 }
-  live current = Cell { ..@visited, column: min(@visited.column, columns - 1) }
+  live grid = Grid { control: :chart, rows, columns }
+  var visited = Cell {}
+  live tab_stop = @grid.tab_stop(@visited)
 
-  fn move_focus(event: KeyEvent) {
-    var to = copy @current
-    if list_keys.move_for(event.key, :row) is some(move) {
-      to.column = list_keys.item_after(move, to.column, columns, :stop, _ => true) else return
-    } else if list_keys.move_for(event.key, :column) is some(move) {
-      to.row = list_keys.item_after(move, to.row, rows, :stop, _ => true) else return
-    } else {
-      return
-    }
+  fn id_of(square: Cell) -> HtmlName { "{id}-{square.row}-{square.column}" }
 
-    event.prevent_default()
-    Window.focus("{id}-{to.row}-{to.column}")
-  }
-
+  // Each square hears its own keys, since `before` may hold a menu that has a use for the arrows.
   <Sideways id={id}>
     <div class="chart" id={id} role="group" aria-label={label} style.--columns={columns}>
       <span></span>
@@ -43,10 +31,10 @@ pub view Chart(
           here = Cell { row, column }
           <button
             class="plain"
-            id="{id}-{row}-{column}"
-            tabindex={if here == @current { 0 } else { -1 }}
+            id={id_of(here)}
+            tabindex={if here == @tab_stop { 0 } else { -1 }}
             on.focus={@visited = here}
-            on.keydown={move_focus(event)}
+            on.keydown={@grid.move_focus(event, @tab_stop, id_of)}
             on.click={on.pick(here)}
           >
             cell(row, column)

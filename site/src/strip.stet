@@ -1,6 +1,6 @@
 // Shows the whole piece as a strip, so that the effect of a change is seen before it's woven.
 import icons { Icon }
-import widgets/list_keys
+import ./arrows { Cell, Grid }
 import ./cloth { Stitches, lane_width, row_length }
 import ./design { Design, letter }
 import ./following { Following }
@@ -11,21 +11,14 @@ import ./piece { Piece, count_clashes }
 pub view Strip(design: Design, mark: Int?, on.choose: Int) {
   live piece = Piece(design)
 
-  // The strip is one stop for the Tab key, and the arrows move along it.
-  var visited = 1
-  live tab_stop = min(@visited, @piece.rows.size)
+  // For the arrow keys it's a lone row of cells, and the piece's first row is in column 0.
+  live grid = Grid { control: :strip, columns: @piece.rows.size }
+  var visited = Cell {}
+  live tab_stop = @grid.tab_stop(@visited)
 
   fn choose(number: Int) {
     following.resume()
     on.choose(number)
-  }
-
-  fn move_focus(event: KeyEvent) {
-    if event.alt or event.meta { return }
-    move = list_keys.move_for(event.key, :row) else return
-    to = list_keys.item_after(move, @tab_stop - 1, @piece.rows.size, :stop, _ => true) else return
-    event.prevent_default()
-    Window.focus(row_id(to + 1))
   }
 
   <section class="piece" aria-label="The whole piece">
@@ -34,7 +27,7 @@ pub view Strip(design: Design, mark: Int?, on.choose: Int) {
         class="strip"
         role="group"
         aria-label="The belt that this design weaves"
-        on.keydown={move_focus(event)}
+        on.keydown={@grid.move_focus(event, @tab_stop, cell => row_id(cell.column + 1))}
       >
         for at, rows in @piece.stretches() key at {
           <div class="stretch {if rows[0].unwinds() { "unwinding" } else { "planned" }}">
@@ -43,8 +36,8 @@ pub view Strip(design: Design, mark: Int?, on.choose: Int) {
                 <StripRow
                   row={row}
                   aria-current={row.number == mark}
-                  tabindex={if row.number == @tab_stop { 0 } else { -1 }}
-                  on.focus={@visited = row.number}
+                  tabindex={if row.number == @tab_stop.column + 1 { 0 } else { -1 }}
+                  on.focus={@visited = Cell { column: row.number - 1 }}
                   on.click={choose(row.number)}
                 />
               }

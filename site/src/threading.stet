@@ -1,7 +1,8 @@
 // The editor for the pack: a basket of yarns, and a chart with a column for each card.
 import icons { Icon }
+import ./arrows { Cell }
 import ./card { Card, Hole, group_name, hole_count }
-import ./chart { Cell, Chart }
+import ./chart { Chart }
 import ./chord
 import ./edits { CardChange }
 import ./player

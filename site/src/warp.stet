@@ -2,7 +2,7 @@
 // Beside each card's counts are the buttons that turn it by hand.
 import icons { Icon }
 import math { tau }
-import widgets/list_keys
+import ./arrows { Cell, Grid }
 import ./card { Card, HandTurn, Tally, hand_limit, hole_count, signed, top_hole }
 import ./cloth { lane_y }
 import ./loom { Loom }
@@ -21,28 +21,19 @@ pub data CardTurn { card: Int, turn: HandTurn }
 pub view Warp(loom: Loom, on.turn: CardTurn) {
   live count = loom.design.cards.size
 
-  // The buttons are one stop for the Tab key, and the arrows move among them.
-  var visited = CardTurn { card: 0, turn: :forward }
-  live tab_stop = CardTurn { ..@visited, card: min(@visited.card, @count - 1) }
-
-  fn move_focus(event: KeyEvent) {
-    if event.alt or event.meta { return }
-    var to = copy @tab_stop
-    if list_keys.move_for(event.key, :column) is some(move) {
-      to.card = list_keys.item_after(move, to.card, @count, :stop, _ => true) else return
-    } else if event.key is "ArrowLeft" | "ArrowRight" {
-      to.turn = if event.key == "ArrowLeft" { :back } else { :forward }
-    } else {
-      return
-    }
-
-    event.prevent_default()
-    Window.focus("hand-{to.card}-{to.turn.name}")
-  }
+  // The buttons have a row for each card. Tab first finds the first card's turn forward.
+  live grid = Grid { control: :turn_buttons, rows: @count, columns: hand_turns.size }
+  var visited = Cell { row: 0, column: 1 }
+  live tab_stop = @grid.tab_stop(@visited)
 
   <div class="warp" style.--spacing={spacing(@count)}>
     <Cards loom={loom}/>
-    <div class="lanes" role="group" aria-label="Turn a card by hand" on.keydown={move_focus(event)}>
+    <div
+      class="lanes"
+      role="group"
+      aria-label="Turn a card by hand"
+      on.keydown={@grid.move_focus(event, @tab_stop, button_id)}
+    >
       <span class="heading">"forward − back = twist"</span>
       for at, card in loom.design.cards key at {
         tally = loom.tallies[at]
@@ -50,14 +41,15 @@ pub view Warp(loom: Loom, on.turn: CardTurn) {
           <Rope card={card} twist={tally.twist}/>
           <span class="post"></span>
           <Count tally={tally}/>
-          for turn in hand_turns {
-            here = CardTurn { card: at, turn }
+          for column, turn in hand_turns key column {
+            (here, makes) = (Cell { row: at, column }, CardTurn { card: at, turn })
             <TurnButton
-              makes={here}
+              id={button_id(here)}
+              makes={makes}
               is_allowed={tally.allows(turn)}
               tabindex={if here == @tab_stop { 0 } else { -1 }}
               on.focus={@visited = here}
-              on.click={on.turn(here)}
+              on.click={on.turn(makes)}
             />
           }
         </div>
@@ -65,6 +57,8 @@ pub view Warp(loom: Loom, on.turn: CardTurn) {
     </div>
   </div>
 }
+
+fn button_id(cell: Cell) -> HtmlName { "hand-{cell.row}-{hand_turns[cell.column].name}" }
 
 view Cards(loom: Loom) {
   live count = loom.design.cards.size
@@ -177,7 +171,6 @@ view Count(tally: Tally) {
 view TurnButton(makes: CardTurn, is_allowed: Bool, ...button) {
   <button
     class="plain"
-    id="hand-{makes.card}-{makes.turn.name}"
     aria-label="Turn card {makes.card + 1} {makes.turn.name}"
     aria-disabled={not is_allowed}
     data-tip={
