@@ -190,12 +190,9 @@ pub fn Loom.weave(edit self) -> Row {
     prove twists_of(@tallies) == passage.twists_after(turns, old @twists())
     prove row.yarns() == passage.top_threads(@design.cards, twists_of(@tallies))
     _ = @unwinding.remove(0)
-  } else if @next_step + 1 < @design.plan_of(@next_entry).size {
-    @next_step += 1
   } else {
-    @next_entry = (@next_entry + 1) % @design.order.size
-    @next_step = 0
-    @unwinding = passage_before(@next_entry, @design, twists_of(@tallies))
+    (@next_entry, @next_step) = step_due(@design, @next_entry, @next_step + 1)
+    settle_unwinding(edit @unwinding, @design, @tallies, @next_entry, @next_step, is_stale: false)
   }
 
   row
@@ -212,11 +209,42 @@ fn after_one_row(take loom: Loom) -> Loom {
   loom
 }
 
-// It's empty if the entry may begin with these twists.
-fn passage_before(entry: Int, design: Design, twists: [Int]) -> List<Move> {
-  limit = if entry == 0 and design.order.size > 1 { 1 } else { design.twist_limit }
-  if tightest(twists) < limit { return [] }
-  composer.compose(design.cards, twists)
+// The entry and the step that are due when the loom gets to this one, which may not exist. After an
+// entry's last step the next entry begins, and after the order's last entry the first does.
+fn step_due(design: Design, entry: Int, step: Int) -> (Int, Int) {
+  if entry >= design.order.size { return (0, 0) }
+  if step >= design.plan_of(entry).size { return ((entry + 1) % design.order.size, 0) }
+  (entry, step)
+}
+
+// The one rule for composing a passage, after a step of the plan, a turn by hand or an edit.
+// Between entries, one is started if the entry that's due can't begin with this twist. One that's
+// under way is left alone, unless it's stale, which is when it was composed for other twists or
+// other notes. It takes the loom's fields, since the loom's claims hold again only after this.
+fn settle_unwinding(
+  edit unwinding: List<Move>,
+  design: Design,
+  tallies: [Tally],
+  entry: Int,
+  step: Int,
+  is_stale: Bool,
+) {
+  must_compose = if unwinding.is_empty() {
+    step == 0 and not can_begin(entry, design, tallies)
+  } else {
+    is_stale
+  }
+
+  if must_compose {
+    unwinding = composer.compose(design.cards, twists_of(tallies))
+  }
+}
+
+// An order of two or more entries begins with no twist, so that it plays the same each time round.
+// Any other entry may begin with twist that's under the limit.
+fn can_begin(entry: Int, design: Design, tallies: [Tally]) -> Bool {
+  twist = tightest(twists_of(tallies))
+  if entry == 0 and design.order.size > 1 { twist == 0 } else { twist < design.twist_limit }
 }
 
 // Breaks off the entry to unwind, unless that's under way. It then starts from its first step.
@@ -271,13 +299,9 @@ pub fn Loom.turn_by_hand(edit self, card: Int, turn: HandTurn) -> Yarn? {
   if not @tallies[card].allows(turn) { return none }
   @tallies[card] = @tallies[card].after(turn)
   @mark = none
-  if not @unwinding.is_empty() {
-    // The rest of the passage would now leave this card a quarter turn from zero.
-    @unwinding = composer.compose(@design.cards, twists_of(@tallies))
-  } else if @next_step == 0 {
-    @unwinding = passage_before(@next_entry, @design, twists_of(@tallies))
-  }
 
+  // The rest of a passage would now leave this card a quarter turn from zero.
+  settle_unwinding(edit @unwinding, @design, @tallies, @next_entry, @next_step, is_stale: true)
   @design.cards[card].top_thread(@tallies[card].twist)
 }
 
@@ -323,22 +347,9 @@ pub fn Loom.revise(edit self, take design: Design) {
     @sounding = none
   }
 
-  is_rethreaded = design.cards.map(card => card.threads) != @design.cards.map(card => card.threads)
+  // The rest of a passage was chosen for the old notes.
+  is_stale = design.cards.map(card => card.threads) != @design.cards.map(card => card.threads)
   @design = design
-  if @next_entry >= @design.order.size {
-    @next_entry = 0
-    @next_step = 0
-  } else if @next_step >= @design.plan_of(@next_entry).size {
-    @next_entry = (@next_entry + 1) % @design.order.size
-    @next_step = 0
-  }
-
-  if @unwinding.is_empty() {
-    if @next_step == 0 {
-      @unwinding = passage_before(@next_entry, @design, twists_of(@tallies))
-    }
-  } else if is_rethreaded {
-    // The rest of the passage was chosen for other notes.
-    @unwinding = composer.compose(@design.cards, twists_of(@tallies))
-  }
+  (@next_entry, @next_step) = step_due(@design, @next_entry, @next_step)
+  settle_unwinding(edit @unwinding, @design, @tallies, @next_entry, @next_step, is_stale)
 }
