@@ -31,8 +31,8 @@ pub type Loom {
   pub readonly unwinding: List<Move> = [],
   // The number that the newest row has in the design's piece, if it's known to be one of those.
   pub readonly mark: Int? = none,
-  // The newest row's place, for as long as its section keeps that letter.
-  pub readonly sounding: Place? = none,
+  // Whether an edit has taken its letter from the section that wove the newest row.
+  has_lost_letter: Bool = false,
 }
   claim @tallies.size == @design.cards.size
   claim 0 <= @next_entry < @design.order.size
@@ -94,6 +94,22 @@ pub fn Loom.is_at_beginning(self) -> Bool {
   @next_entry == 0 and @next_step == 0 and @unwinding.is_empty() and not @is_twisted()
 }
 
+// The page lights the newest row's place in two ways, which can differ after an edit. An entry goes
+// by its number, so it's lit whenever the order has one of that number, whichever section that now
+// names.
+pub fn Loom.entry_being_woven(self) -> Int? {
+  place = try @newest_place()
+  if place.entry < @design.order.size { place.entry } else { none }
+}
+
+// A step goes by its section's letter, and removing a section can pass that letter to another. Only
+// the edit can tell, so the loom remembers it, and no step is lit until the next row.
+pub fn Loom.sounding(self) -> Place? {
+  if @has_lost_letter { none } else { @newest_place() }
+}
+
+fn Loom.newest_place(self) -> Place? { @belt.last()?.place }
+
 // How many of the passage's remaining rows will clash.
 pub spec fn Loom.clashes_ahead(self) -> Int { clashing_rows(@unwinding, @design.cards, @twists()) }
 
@@ -130,7 +146,7 @@ pub fn Loom.weave(edit self) -> Row {
 
   // The new row joins the belt. Earlier rows stay as they were until they're out of sight.
   claim @rows_woven == old @rows_woven + 1
-  claim @belt.last() == result and @sounding == result.place
+  claim @belt.last() == result and @sounding() == result.place
   claim @belt == (old @belt + [result])[max(old @belt.size + 1 - rows_kept, 0)..]
 
   // An entry's steps are taken in turn, and then the next entry's, and the order loops.
@@ -182,7 +198,7 @@ pub fn Loom.weave(edit self) -> Row {
   @tallies = tallies
   @rows_woven = row.number
   @mark = mark
-  @sounding = place
+  @has_lost_letter = false
   if @belt.size >= rows_kept { _ = @belt.remove(0) }
   @belt.push(row)
 
@@ -229,6 +245,13 @@ fn settle_unwinding(
   step: Int,
   is_stale: Bool,
 ) {
+  proved require tallies.size == design.cards.size
+  spec twists = twists_of(tallies)
+  claim if old unwinding.is_empty() or is_stale {
+    clashing_rows(unwinding, design.cards, twists)
+      <= clashing_rows(straight_back(twists), design.cards, twists)
+  }
+
   must_compose = if unwinding.is_empty() {
     step == 0 and not can_begin(entry, design, tallies)
   } else {
@@ -343,8 +366,8 @@ pub fn Loom.revise(edit self, take design: Design) {
   claim @mark == if @design.weaves_like(old @design) { old @mark } else { none }
 
   if not design.weaves_like(@design) { @mark = none }
-  if @sounding is some(place) and not design.keeps_letter(place.section, @design) {
-    @sounding = none
+  if @sounding() is some(place) and not design.keeps_letter(place.section, @design) {
+    @has_lost_letter = true
   }
 
   // The rest of a passage was chosen for the old notes.

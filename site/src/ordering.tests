@@ -145,3 +145,14 @@ test "the entries' letters close up when a section is removed, and open out agai
   tab.click("Remove section A")
   expect order_of(tab) == "BAB" and stretches(tab)[..2] == ["B 1", "A 2"]
 }
+
+test "the newest row's entry is lit whenever the order has it, but not a step that lost its letter" {
+  tab = open_at_row(order_link("AB", limit: 24), 4)
+  tab.click("Section B")
+  expect being_woven(tab) == "Entry 2" and tab.count(css(".sounding")) == 4
+  tab.click("Remove section B")
+  expect being_woven(tab) == "none" and tab.count(css(".sounding")) == 0
+  tab.click("Undo")
+  expect tab.is_enabled("Remove section B")
+  expect being_woven(tab) == "Entry 2" and tab.count(css(".sounding")) == 0
+}

@@ -12,13 +12,8 @@ const head_start_rows = 16
 
 pub var loom = with_head_start(keeping.saved else patterns.all[0].design)
 pub live design = @loom.design
-pub live sounding = @loom.sounding
-
-pub live entry_being_woven: Int? = match @loom.belt.last()?.place {
-  some(place) if place.entry < @design.order.size => place.entry
-  else => none
-}
-
+pub live sounding = @loom.sounding()
+pub live entry_being_woven = @loom.entry_being_woven()
 pub live can_unwind = @loom.is_twisted() and @loom.unwinding.is_empty()
 
 var history = saved_history()
