@@ -23,13 +23,28 @@ h2 { font-size: 1.375rem }
 
 .bench { container-type: inline-size; display: flex; flex-direction: column; overflow: hidden }
 
-/* --unit is one unit of both drawings, so that their threads meet. They're 700 and 520 long, but
-   never shrink to fit: a narrower window has shorter ropes, and then shows less of the belt. */
-.loom { --least-unit: 1px; --unit: max(var(--least-unit), 100cqw / 1220); display: grid; grid-template-columns: minmax(0, calc(700 * var(--unit))) minmax(calc(440 * var(--unit)), 1fr); padding: 0.25rem 0.25rem 0 0; background: radial-gradient(ellipse at 55% 50%, #33271f, #17110e 85%) }
+/* --unit is one unit of both drawings, so that their threads meet. They grow to fill a window
+   that's wider than --full-length, but never shrink to fit: a narrower one has shorter ropes, until
+   the warp is at its least, and then shows less of the belt. --belt-length is from sizes.stet. */
+.loom {
+  --warp-length: 520;
+  --least-warp-length: 440;
+  --full-length: calc(var(--belt-length) + var(--warp-length));
+  --least-unit: 1px;
+  --touch-unit: 1.1px;
+  --unit: max(var(--least-unit), 100cqw / var(--full-length));
+  display: grid;
+  grid-template-columns:
+    minmax(0, calc(var(--belt-length) * var(--unit)))
+    minmax(calc(var(--least-warp-length) * var(--unit)), 1fr);
+  padding: 0.25rem 0.25rem 0 0;
+  background: radial-gradient(ellipse at 55% 50%, #33271f, #17110e 85%);
+}
 
-/* A finger needs each card's lane to be 24 pixels high, and the narrowest lanes are 22 units. */
+/* A finger needs each card's lane to be 24 pixels high. So --touch-unit must agree with `spacing` in
+   warp.stet, whose narrowest lanes are 22 units. */
 @media (any-pointer: coarse) {
-  .loom { --least-unit: 1.1px }
+  .loom { --least-unit: var(--touch-unit) }
 }
 
 .editors { display: grid; grid-template-columns: repeat(auto-fit, minmax(min(36rem, 100%), 1fr)); gap: 1rem }
@@ -46,9 +61,20 @@ h2 { font-size: 1.375rem }
   .loom * { transition: none !important; animation: none !important }
 }
 
-/* The drawings are stacked where too little of the belt would show beside the cards. */
+/* The drawings are stacked where too little of the belt would show beside the cards. A media query
+   can't be shared among sheets, so all that changes with it is here, and `.bench` makes these rules
+   outrank those of warp.css and controls.css. */
 @media (width < 48rem), (any-pointer: coarse) and (width < 60rem) {
-  .loom { --unit: 1.1px; grid-template-columns: minmax(0, 1fr) }
+  .loom { --unit: var(--touch-unit); grid-template-columns: minmax(0, 1fr) }
+
+  /* Under the belt, the warp is only as high as its cards need. */
+  .bench .warp { height: auto; padding-block: 1.75rem }
+
+  /* The buttons go above the drawings, to stay on the first screen. */
+  .bench .controls { order: -1; border-top: 0 }
+  .bench .controls > button { flex: 1 1 40% }
+  .bench .doing { order: 1; margin: 0 }
+  .bench .doing strong { display: block }
 }
 
 @media (width < 40rem) {

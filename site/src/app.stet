@@ -7,6 +7,7 @@ import ./controls { Controls }
 import ./loom { Loom }
 import ./ordering { Ordering }
 import ./piece { Piece }
+import ./sizes
 import ./steady
 import ./strip { Strip }
 import ./threading { Threading }
@@ -45,7 +46,14 @@ view Page() {
       <Toolbar/>
     </header>
     <section class="panel bench" aria-label="The loom">
-      <div class="loom" key={workshop.belt_number} style.--stroke="{player.stroke_seconds}s">
+      <div
+        class="loom"
+        key={workshop.belt_number}
+        style.--stroke="{player.stroke_seconds}s"
+        style.--drawing-height={sizes.drawing_height}
+        style.--belt-length={sizes.belt_length}
+        style.--cards-length={sizes.cards_length}
+      >
         <Belt loom={workshop.loom} on.touch={player.replay(value)}/>
         <Warp loom={workshop.loom} on.turn={player.turn_by_hand(value.card, value.turn)}/>
       </div>

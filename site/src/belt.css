@@ -1,5 +1,5 @@
 /* A box that's too short for the drawing cuts off the oldest rows, so the names keep their size. */
-.belt { display: block; width: 100%; height: 100%; min-height: 400px; mask-image: linear-gradient(to right, transparent, black 8%) }
+.belt { display: block; width: 100%; height: 100%; min-height: calc(var(--drawing-height) * 1px); mask-image: linear-gradient(to right, transparent, black 8%) }
 .belt:focus { outline: none }
 .belt:focus-visible { outline: 2px solid var(--gold); outline-offset: -2px }
 .cloth { transition: translate 220ms ease-out }

@@ -4,8 +4,7 @@ import ./arrows { Cell, Control, Grid }
 import ./chord
 import ./cloth { Stitches, lane_width, lane_y, row_length, stitch_reach }
 import ./loom { Loom, Row }
-
-const length = 700
+import ./sizes { belt_length, drawing_height, drawing_top }
 
 // How far the middle of the newest row is from the drawing's right-hand end.
 const margin = 20
@@ -46,7 +45,7 @@ pub view Belt(loom: Loom, on.touch: Row) {
 
   <svg
     class="belt"
-    viewBox="{-length} -200 {length} 400"
+    viewBox="{-belt_length} {drawing_top} {belt_length} {drawing_height}"
     preserveAspectRatio="xMaxYMid slice"
     role="img"
     aria-label="A belt of {loom.rows_woven.with_noun("row", "rows")}"
@@ -80,13 +79,13 @@ fn rows_in_sight() -> Int {
   to_screen = belt.get_screen_ctm() else panic("the belt has the focus, so it's drawn")
   (right_end, scale) = (to_screen.e, to_screen.a)
   shown = (right_end - belt.get_bounding_client_rect().x) / scale
-  (shown.to_int_clamped(0, length) - margin) / row_length + 1
+  (shown.to_int_clamped(0, belt_length) - margin) / row_length + 1
 }
 
 // Before the first row, the loose threads are gathered into a knot on a ring.
 view Fringe(loom: Loom) {
   <g class="fringe">
-    <path class="cord" d="M-700 0H-222"/>
+    <path class="cord" d="M{-belt_length} 0H-222"/>
     <circle class="ring" cx="-200" r="22"/>
     for at, card in loom.design.cards key at {
       for hole, yarn in card.threads key hole {

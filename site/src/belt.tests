@@ -35,7 +35,7 @@ test "the keyboard plays each row that's in sight, just as a touch does" {
   tab = open_at_row("/#c3g4a4a5s1-d3e3f3g3z2.fff-frr-rrr-rrr.16.80.roll", rows)
   tab.press_in("How it works", "tab")
 
-  // The drawing is 700 long, and a row 26.
+  // A belt_length of 700 has room for 27 rows of 26.
   in_sight = min(rows, 27)
   for _ in 0..in_sight { tab.press("left") }
   for back in 1..=in_sight { tab.click(css(".belt .woven:nth-last-child({back})")) }

@@ -1,3 +1,4 @@
+/* style.css moves these above the drawings when those are stacked. */
 .controls { display: flex; flex-wrap: wrap; align-items: center; gap: 0.5rem; padding: 0.75rem 1rem; border-top: 1px solid var(--seam) }
 .primary { min-width: 7rem }
 .doing { flex: 1 1 16rem; margin: 0 0.5rem; color: var(--muted-foreground) }
@@ -6,11 +7,3 @@
 
 .tempo { display: grid; width: 8rem; margin-left: 0.5rem; color: var(--muted-foreground); font-size: 0.75rem; text-align: center }
 .tempo input { width: 100%; height: 1.25rem; min-height: 0 }
-
-/* On a phone the drawings are stacked, so the buttons go above them to stay on the first screen. */
-@media (width < 48rem), (any-pointer: coarse) and (width < 60rem) {
-  .controls { order: -1; border-top: 0 }
-  .controls > button { flex: 1 1 40% }
-  .doing { order: 1; margin: 0 }
-  .doing strong { display: block }
-}

@@ -1,6 +1,6 @@
-/* --unit is one unit of the drawings, which the loom sets. */
-.warp { display: flex; align-items: center; height: calc(400 * var(--unit)) }
-.cards { flex: none; width: calc(188 * var(--unit)); height: calc(400 * var(--unit)); margin-block: calc(-200 * var(--unit)); overflow: visible; pointer-events: none }
+/* --unit and the sizes are set on .loom. style.css has the rule for a warp that's under the belt. */
+.warp { display: flex; align-items: center; height: calc(var(--drawing-height) * var(--unit)) }
+.cards { flex: none; width: calc(var(--cards-length) * var(--unit)); height: calc(var(--drawing-height) * var(--unit)); margin-block: calc(var(--drawing-height) / -2 * var(--unit)); overflow: visible; pointer-events: none }
 
 .lanes { position: relative; flex: 1; display: grid; grid-template-columns: minmax(0, 1fr) repeat(5, auto); color: var(--muted-foreground); font-size: max(12px, 11 * var(--unit)); font-variant-numeric: tabular-nums; line-height: 1.2; text-align: right; white-space: nowrap }
 .lane { display: grid; grid-column: 1 / -1; grid-template-columns: subgrid; align-items: center; height: calc(var(--spacing) * var(--unit)) }
@@ -39,12 +39,7 @@ button[aria-disabled="true"] { background: none; color: var(--linen); opacity: 0
 .shuttle path { fill: #b07c48; stroke: #4c331c }
 .shuttle rect { fill: var(--linen) }
 
-/* Under the belt, it's only as high as its cards need. */
-@media (width < 48rem), (any-pointer: coarse) and (width < 60rem) {
-  .warp { height: auto; padding-block: 1.75rem }
-}
-
-/* A phone makes room for that by showing less of the threads before the cards. */
+/* A phone makes room for the counts by showing less of the threads before the cards. */
 @media (width < 30rem) {
   .cards { margin-left: calc(-78 * var(--unit)) }
   .shuttle { transform: translateX(54px) }

@@ -6,9 +6,9 @@ import ./arrows { Cell, Grid }
 import ./card { Card, HandTurn, Tally, hand_limit, hole_count, signed, top_hole }
 import ./cloth { lane_y }
 import ./loom { Loom }
+import ./sizes { cards_length, drawing_height, drawing_top }
 import ./strum
 
-const rope_start = 188
 const rope_length = 180
 
 // Where a card's holes are, from the top one round to the one that a back turn brings up.
@@ -65,7 +65,7 @@ view Cards(loom: Loom) {
 
   <svg
     class="cards"
-    viewBox="0 -200 {rope_start} 400"
+    viewBox="0 {drawing_top} {cards_length} {drawing_height}"
     role="img"
     aria-label="The cards' twists are {loom.twists().map(signed).join(", ")}"
   >
@@ -93,7 +93,9 @@ view Cards(loom: Loom) {
   </svg>
 }
 
-fn spacing(card_count: Int) -> Int { min(352 / card_count, 30) }
+// The lanes leave 24 units clear above and below. That makes each of sixteen 22 high, which
+// --touch-unit in style.css must agree with.
+fn spacing(card_count: Int) -> Int { min((drawing_height - 2 * 24) / card_count, 30) }
 
 // The cards are staggered, so that each one's face can be seen.
 fn place_of(card: Int, card_count: Int) -> (Int, Int) {
@@ -116,7 +118,7 @@ view Threads(card: Card, twist: Int, card_x: Int, belt_y: Int) {
       (dx, dy) = corners[(hole - twist).floor_mod(hole_count)]
       <path
         class.top={hole == top_hole(twist)}
-        d="M-4 {belt_y}L{card_x + dx} {dy}L{rope_start} {dy / 2}"
+        d="M-4 {belt_y}L{card_x + dx} {dy}L{cards_length} {dy / 2}"
         stroke={yarn.color}
       />
     }
