@@ -54,7 +54,7 @@ view Page() {
         style.--belt-length={sizes.belt_length}
         style.--cards-length={sizes.cards_length}
       >
-        <Belt loom={workshop.loom} on.touch={player.replay(value)}/>
+        <Belt loom={workshop.loom} on.replay={player.replay(value)}/>
         <Warp loom={workshop.loom} on.turn={player.turn_by_hand(value.card, value.turn)}/>
       </div>
       <Controls/>

@@ -15,7 +15,7 @@ const slack = 16.0
 // The row that a pointer went down on, and where on the screen that was.
 data Press { row: Row, x: F64, y: F64 }
 
-pub view Belt(loom: Loom, on.touch: Row) {
+pub view Belt(loom: Loom, on.replay: Row) {
   // The number of the row that the keys last went to.
   var chosen: Int? = none
 
@@ -23,15 +23,15 @@ pub view Belt(loom: Loom, on.touch: Row) {
   // a browser allow the first sound. It's noted before that, since the belt may move in between.
   var pressed: Press? = none
 
-  fn touch_by_click(event: PointerEvent) {
+  fn replay_by_click(event: PointerEvent) {
     press = @pressed.take() else return
     moved = max((event.client_x - press.x).abs(), (event.client_y - press.y).abs())
-    if moved <= slack { on.touch(press.row) }
+    if moved <= slack { on.replay(press.row) }
   }
 
   // The belt itself keeps the focus. Its arrows choose a row and play it, and there's none chosen
   // at first, or once that row has gone out of sight.
-  fn touch_by_key(event: KeyEvent) {
+  fn replay_by_key(event: KeyEvent) {
     if Control.belt.ignores(event) { return }
     rows = loom.belt[max(loom.belt.size - rows_in_sight(), 0)..]
     grid = Grid { control: :belt, columns: rows.size }
@@ -40,7 +40,7 @@ pub view Belt(loom: Loom, on.touch: Row) {
     row = rows[to?.column else return]
     event.prevent_default()
     @chosen = row.number
-    on.touch(row)
+    on.replay(row)
   }
 
   <svg
@@ -50,14 +50,14 @@ pub view Belt(loom: Loom, on.touch: Row) {
     role="img"
     aria-label="A belt of {loom.rows_woven.with_noun("row", "rows")}"
     tabindex="0"
-    on.keydown={touch_by_key(event)}
+    on.keydown={replay_by_key(event)}
     on.blur={@chosen = none}
   >
     <g
       class="cloth"
       role="presentation"
       style.translate="{-loom.rows_woven * row_length - margin}px"
-      on.click={touch_by_click(event)}
+      on.click={replay_by_click(event)}
       on.pointercancel={@pressed = none}
     >
       <Fringe loom={loom}/>

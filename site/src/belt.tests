@@ -29,7 +29,7 @@ test "the keyboard can reach the belt, and play a row again" {
   expect chords_heard().last() == yarns_in(tab, ".belt .newest")
 }
 
-test "the keyboard plays each row that's in sight, just as a touch does" {
+test "the keyboard plays each row that's in sight, just as a press does" {
   set_time_limit(120s)
   rows = each(1, 2, 44)
   tab = open_at_row("/#c3g4a4a5s1-d3e3f3g3z2.fff-frr-rrr-rrr.16.80.roll", rows)

@@ -1,6 +1,6 @@
 // Composes the passage that unwinds a pack.
 import ./card { Card }
-import ./passage { Move, count_clashes, is_unwinding, straight_back, tightest, unwinds }
+import ./passage { Move, count_clashes, ends_at_zero, is_unwinding, straight_back, tightest }
 import ./search
 
 // A passage may take this many more rows than it has to, in order to step round a clash.
@@ -17,7 +17,7 @@ pub fn compose(cards: [Card], twists: [Int]) -> List<Move> {
   if plain.is_empty() { return plain }
   proposed = search.propose(cards, twists, max_rows) else return plain
   is_acceptable = proposed.size <= max_rows
-    and unwinds(proposed, twists)
+    and ends_at_zero(proposed, twists)
     and count_clashes(proposed, cards, twists) <= count_clashes(plain, cards, twists)
   if is_acceptable { proposed } else { plain }
 }

@@ -59,7 +59,8 @@ view TouchPicker() {
 // so `from` may only be near the design's.
 data Drag { from: Tempo, to: Tempo }
 
-// The design changes only when the slider is let go, so that a drag is one step for Undo.
+// A drag changes the design only as it ends, so that it's one step for Undo. A key changes it at
+// once.
 view TempoSlider() {
   var drag: Drag? = none
   live dragged_to: Tempo? = if @drag is some(drag) and drag.to != drag.from {
@@ -83,6 +84,8 @@ view TempoSlider() {
     @cancellations += 1
   }
 
+  // Two events call this. A key sends only a change, and a drag that ends where it began sends only
+  // a pointerup. Other drags send both, and whichever is second finds the tempo already set.
   fn let_go(tempo: Tempo?) {
     @drag = none
     if tempo is some(chosen) { workshop.change(design => design.tempo = chosen) }

@@ -10,7 +10,7 @@ task open_link {
 
   if router.fragment().is_empty() { return }
   match notation.parse(router.fragment()) {
-    some(design) => workshop.try_out(design)
+    some(design) => workshop.open_unsaved(design)
     none => toasts.show("That link's design is damaged, so it wasn't opened.", kind: :warning)
   }
 }

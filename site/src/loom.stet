@@ -15,6 +15,7 @@ pub data Place { entry: Int, section: Section, step: Int }
 // `number` counts from 1. `place` is the step that wove it, or none in an unwinding passage.
 pub data Row { key number: Int, stitches: List<Stitch>, place: Place? }
 
+// Whether the row is part of an unwinding passage.
 pub fn Row.unwinds(self) -> Bool { @place is none }
 
 pub fn Row.yarns(self) -> List<Yarn> { @stitches.map(stitch => stitch.yarn) }

@@ -171,7 +171,8 @@ fn small_design(edit rng: Rng) -> Design {
   Design { cards: drifting.cards, sections, order, twist_limit: 1 + rng.below(5) }
 }
 
-// The ticket's rules, with no loom. How a passage gets the cards home is left to the composer.
+// README.md's rules for the order, unwinding and turns by hand, with no loom. How a passage gets
+// the cards home is left to the composer.
 data Model {
   design: Design,
   twists: List<Int> = [0, 0],

@@ -38,7 +38,7 @@ test "an order has from one entry to eight, and any can be changed or removed" {
   expect order_of(tab) == "ABBBBBBB"
 }
 
-test "sections and an order that were built by hand outlast a reload, and go in a link" {
+test "sections and an order that were built in the editors outlast a reload, and go in a link" {
   tab = open_tab(two_cards_link(limit: 4))
   tab.click("Add a section")
   tab.click("Fewer steps")

@@ -7,7 +7,7 @@ import ./yarn { Yarn }
 pub type Move = List<Turn>
 
 // Whether the passage brings every one of these twists to exactly zero.
-pub fn unwinds(passage: [Move], twists: [Int]) -> Bool {
+pub fn ends_at_zero(passage: [Move], twists: [Int]) -> Bool {
   claim result == is_unwinding(passage, twists)
 
   if passage.any(move => move.size != twists.size) { return false }

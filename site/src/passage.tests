@@ -4,14 +4,14 @@ test "turning straight back stops each card at zero" {
 }
 
 test "a passage that stops short, overshoots or leaves out a card doesn't unwind" {
-  expect unwinds([[:back, :forward], [:rest, :back]], [1, 0])
-  expect not unwinds([[:back, :rest]], [2, 0])
-  expect not unwinds([[:back, :rest], [:back, :rest]], [1, 0])
-  expect not unwinds([[:back]], [1, 0])
+  expect ends_at_zero([[:back, :forward], [:rest, :back]], [1, 0])
+  expect not ends_at_zero([[:back, :rest]], [2, 0])
+  expect not ends_at_zero([[:back, :rest], [:back, :rest]], [1, 0])
+  expect not ends_at_zero([[:back]], [1, 0])
 }
 
 test "a whole turn of twist isn't zero, though the same hole is on top" {
-  expect not unwinds([], [4])
+  expect not ends_at_zero([], [4])
 }
 
 test "only the rows that are woven count as clashes" {

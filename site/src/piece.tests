@@ -78,20 +78,20 @@ fn notes_of(rest: Str) -> List<Text> {
 
 const first_pass: List<Text> = ["E4 G3", "G4 D4", "A5 D4"]
 
-fn unwinds(rows: Size) -> List<Text> { List.filled(rows, "unwinds") }
+fn unwinding_rows(rows: Size) -> List<Text> { List.filled(rows, "unwinds") }
 
 test "an order of one entry loops until the limit" {
-  expect notes_of(".4") == first_pass + ["C3 G3", "E4 D4", "G4 D4"] + unwinds(6)
+  expect notes_of(".4") == first_pass + ["C3 G3", "E4 D4", "G4 D4"] + unwinding_rows(6)
 }
 
 test "an entry that reaches the limit is finished first, and the order ends with no twist" {
   expect notes_of("_fr-bb-rr-rr.ABA.4")
-    == first_pass + ["C3 C5", "C3 A3"] + unwinds(4) + first_pass + unwinds(3)
+    == first_pass + ["C3 C5", "C3 A3"] + unwinding_rows(4) + first_pass + unwinding_rows(3)
 }
 
 test "below the limit, twist is carried from one entry to the next" {
   expect notes_of("_fr-bb-rr-rr.ABA.24")
-    == first_pass + ["C3 C5", "C3 A3", "E4 C5", "G4 A3", "A5 A3"] + unwinds(7)
+    == first_pass + ["C3 C5", "C3 A3", "E4 C5", "G4 A3", "A5 A3"] + unwinding_rows(7)
 }
 
 test "an order that undoes its own twist has no unwinding" {
@@ -99,5 +99,5 @@ test "an order that undoes its own twist has no unwinding" {
 }
 
 test "a piece goes on past a middle entry that leaves no twist" {
-  expect notes_of("_bbb-bfr-rrr-rrr.ABA.24")[6..] == first_pass + unwinds(3)
+  expect notes_of("_bbb-bfr-rrr-rrr.ABA.24")[6..] == first_pass + unwinding_rows(3)
 }

@@ -32,7 +32,7 @@ test "nothing sounds before Weave is pressed, or after Pause" {
   expect chords_heard().size == 3 and belt_name(tab) == "A belt of 19 rows"
 }
 
-test "weaving one row by hand pauses the loom" {
+test "One row pauses the loom" {
   tab = open_tab("/")
   tab.click("Weave")
   tab.click("One row")
@@ -47,7 +47,7 @@ test "asking to unwind starts the loom" {
   expect chords_heard().size == 8 and twists(tab) == List.filled(14, "0")
 }
 
-test "touching a row of the belt plays it again, and turns no cards" {
+test "pressing a row of the belt plays it again, and turns no cards" {
   tab = open_tab("/")
   tab.click(css(".belt .woven:nth-last-child(3)"))
   expect chords_heard() == [yarns_in(tab, ".belt .woven:nth-last-child(3)")]

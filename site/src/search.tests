@@ -1,7 +1,7 @@
 import random
 import ./chord
 import ./composer
-import ./passage { count_clashes, straight_back, tightest, unwinds }
+import ./passage { count_clashes, ends_at_zero, straight_back, tightest }
 import ./yarn { Yarn }
 
 test "a chord is free of clashes just when it fits a pentatonic scale" {
@@ -59,7 +59,7 @@ test "on small packs, the search does as well as trying everything" {
   (cards, twists) = random_pack(each(0..150), 3, 6)
   max_rows = tightest(twists) + 3
   found = propose(cards, twists, max_rows) else panic("nothing was proposed")
-  expect unwinds(found, twists)
+  expect ends_at_zero(found, twists)
   expect best_by_brute_force(cards, twists, max_rows)
     == some((count_clashes(found, cards, twists), Int(found.size)))
 }
@@ -68,7 +68,7 @@ test "on the largest packs, the search unwinds and clashes less than turning str
   set_time_limit(120s)
   (cards, twists) = random_pack(each(0..10), 16, 39)
   found = propose(cards, twists, tightest(twists) + 8) else panic("nothing was proposed")
-  expect unwinds(found, twists)
+  expect ends_at_zero(found, twists)
   expect count_clashes(found, cards, twists) < count_clashes(straight_back(twists), cards, twists)
 }
 
@@ -178,6 +178,6 @@ test "on sixty packs of 12 to 16 cards, the composer has no needless clash" {
 test "the search reaches from a twist of sixty either way, and declines any more" {
   (cards, _) = random_pack(each(0..5), 4, 0)
   twists = [60, -60, 59, -59]
-  expect unwinds(propose(cards, twists, 68) else [], twists)
+  expect ends_at_zero(propose(cards, twists, 68) else [], twists)
   expect propose(cards, [0, each(61, -61), 0, 0], 69) is none
 }

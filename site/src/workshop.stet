@@ -81,12 +81,13 @@ fn replace_loom(take fresh: Loom) {
 }
 
 pub fn start_from(next: Design) {
-  try_out(next)
+  open_unsaved(next)
   keeping.save(next)
 }
 
-// This doesn't save, so that listening to a friend's design doesn't cost the player their own.
-pub fn try_out(next: Design) {
+// A link is opened by this, so that listening to a friend's design doesn't cost the player their
+// own.
+pub fn open_unsaved(next: Design) {
   if next != @design { @history.record(@design) }
   replace_loom(with_head_start(next))
 }
