@@ -6,6 +6,7 @@ import ./yarn { Yarn }
 pub data Screen { width: Int, height: Int, is_touch: Bool = false }
 
 pub const phone = Screen { width: 360, height: 740, is_touch: true }
+pub const narrow_window = Screen { ..phone, is_touch: false }
 pub const tablet = Screen { width: 768, height: 1024, is_touch: true }
 pub const desktop = Screen { width: 1280, height: 900 }
 

@@ -1,6 +1,6 @@
 // The tests of sizes: the page fits a screen of any size, and can be read and touched there.
 import test_tabs { BrowserTab, css, open_tab }
-import ./driving { Screen, desktop, open_on, open_on_phone }
+import ./driving { Screen, desktop, narrow_window, open_on, open_on_phone, phone }
 import ./reading { Listener, tallies }
 import ./samples { full_order_link, like_cards, long_link, resting_link }
 import ./sideways { arrow_width }
@@ -51,9 +51,8 @@ fn expect_easy_to_touch(tab: BrowserTab) {
 
 test "the page fits a phone, even with the most cards" {
   set_time_limit(120s)
-  tab = open_tab("/")
+  tab = open_on(each(phone, narrow_window), "/")
   tab.click("More cards")
-  tab.resize(360, 740)
   expect not tab.overflows_horizontally(css("html"))
 }
 

@@ -1,4 +1,5 @@
-import test_tabs { BrowserTab, css, open_tab }
+import test_tabs { BrowserTab, css }
+import ./driving { narrow_window, open_on, phone }
 
 with test_tabs
 
@@ -16,8 +17,7 @@ const boxes = ["#strip-box", "#threading-box", "#plan-box"]
 
 test "on a phone, each grid and the strip has an arrow at every edge that has more beyond it" {
   set_time_limit(120s)
-  tab = open_tab("/")
-  tab.resize(360, 740)
+  tab = open_on(each(phone, narrow_window), "/")
   for box in boxes {
     expect arrows(tab, box) == [false, true]
     tab.scroll_by(css(box), 30.0, 0.0)
@@ -32,8 +32,7 @@ test "on a phone, each grid and the strip has an arrow at every edge that has mo
 
 test "a press on an arrow scrolls, and doesn't reach the square that's under it" {
   set_time_limit(120s)
-  tab = open_tab("/")
-  tab.resize(360, 740)
+  tab = open_on(each(phone, narrow_window), "/")
   tab.tap(css("#plan-box > .right button"))
   expect arrows(tab, "#plan-box") == [true, false]
   tab.tap(css("#plan-box > .left button"))
